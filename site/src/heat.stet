@@ -1,0 +1,98 @@
+// The heat balance. Salt and water pass through three exchangers in opposite directions.
+//
+// A "heat" here is for one kilogram, in tenths of a joule. That's what comes of multiplying the
+// units of a heat capacity by those of a temperature, so it's always a whole number.
+import ./design { Celsius, Design }
+import ./ratio { Ratio }
+
+must not panic
+
+// The ends and kinks of the water's curve, in the order that the water reaches them.
+pub type Corner = cold_end | boiling_starts | boiling_ends | hot_end
+
+pub table Exchanger | title: Str    | inlet: Corner   | outlet: Corner {
+  preheater         | "Preheater"   | :cold_end       | :boiling_starts
+  boiler            | "Boiler"      | :boiling_starts | :boiling_ends
+  superheater       | "Superheater" | :boiling_ends   | :hot_end
+}
+
+// The heat that a kilogram of water gains in one exchanger.
+pub fn heat_in(design: Design, exchanger: Exchanger) -> Int {
+  claim 0 <= result <= 270_000_000
+
+  match exchanger {
+    :preheater => design.water_capacity.units * (design.boiling_point.units - design.water_in.units)
+    :boiler => design.latent_heat.units * 1000
+    :superheater =>
+      design.steam_capacity.units * (design.steam_out.units - design.boiling_point.units)
+  }
+}
+
+// The heat that a kilogram of water has gained by the time that it reaches a corner.
+pub fn heat_up_to(design: Design, corner: Corner) -> Int {
+  match corner {
+    :cold_end => 0
+    :boiling_starts => heat_in(design, :preheater)
+    :boiling_ends => heat_in(design, :preheater) + heat_in(design, :boiler)
+    :hot_end => total_heat(design)
+  }
+}
+
+pub fn total_heat(design: Design) -> Int {
+  heat_in(design, :preheater) + heat_in(design, :boiler) + heat_in(design, :superheater)
+}
+
+// The heat that a kilogram of salt loses between the two tanks.
+fn salt_heat(design: Design) -> Int {
+  claim 0 < result <= 270_000_000
+
+  design.salt_capacity.units * (design.salt_in.units - design.salt_out.units)
+}
+
+pub fn water_at(design: Design, corner: Corner) -> Celsius {
+  match corner {
+    :cold_end => design.water_in
+    :boiling_starts | :boiling_ends => design.boiling_point
+    :hot_end => design.steam_out
+  }
+}
+
+// In °C. The salt's temperature is a straight line against the heat transferred.
+pub fn salt_at(design: Design, corner: Corner) -> Ratio {
+  rise = (design.salt_in.units - design.salt_out.units) * heat_up_to(design, corner)
+  Ratio { top: design.salt_out.units * total_heat(design) + rise, bottom: 10 * total_heat(design) }
+}
+
+// The heat that all the water gains, in MW.
+pub fn duty(design: Design) -> Ratio {
+  Ratio { top: design.steam_flow.units * total_heat(design), bottom: 100_000_000 }
+}
+
+// In kg/s. The flow is never stored, so it can't fall out of step with the temperatures.
+pub fn salt_flow(design: Design) -> Ratio {
+  claim result.top > 0
+
+  Ratio { top: design.steam_flow.units * total_heat(design), bottom: 10 * salt_heat(design) }
+}
+
+// How long the hot tank lasts with no sun to refill it.
+pub fn tank_hours(design: Design) -> Ratio {
+  // In that many hours, the flow carries off exactly the kilograms that the tank held.
+  claim 3600 * result.top * salt_flow(design).top
+    == 1000 * design.hot_tank * result.bottom * salt_flow(design).bottom
+
+  // A tonne lasts 5/18 of an hour at 1 kg/s.
+  flow = salt_flow(design)
+  Ratio { top: 5 * design.hot_tank * flow.bottom, bottom: 18 * flow.top }
+}
+
+// Between any two corners, and so in each exchanger and in all three, the salt's flow × capacity ×
+// fall in temperature equals the water's flow × heat gained. The fractions are multiplied out.
+pub proof fn heat_is_conserved(design: Design, from: Corner, to: Corner) {
+  spec flow = salt_flow(design)
+  spec fall = salt_at(design, to).top - salt_at(design, from).top
+  spec gained = heat_up_to(design, to) - heat_up_to(design, from)
+  claim salt_at(design, from).bottom == salt_at(design, to).bottom
+  claim 100 * flow.top * design.salt_capacity.units * fall
+    == design.steam_flow.units * gained * flow.bottom * salt_at(design, to).bottom
+}
