@@ -1,0 +1,17 @@
+import ./samples { plain }
+
+test "the size is each duty over its log-mean gap" {
+  // 40 / 72.135 + 120 / 108.202 + 40 / 137.757
+  expect conductance(plain)?.to_fixed(3) == "1.954"
+}
+
+test "parallel curves have the mean of their one gap" { expect log_mean(20.0, 20.0) == 20.0 }
+
+test "no size is enough for curves that touch or cross" {
+  expect conductance(Design { ..plain, salt_out: 237.5 }) is none
+  expect conductance(Design { ..plain, salt_out: 225 }) is none
+}
+
+test "a size is always a positive number" (design: Design) {
+  if conductance(design) is some(size) { expect size > 0.0 and size.is_finite() }
+}
