@@ -36,3 +36,13 @@ pub data Design {
 } where salt_out < salt_in and water_in <= boiling_point <= steam_out
 
 pub Design is Json
+
+// The water's two ends move with the boiling point if it would pass them.
+pub fn Design.boiling_at(self, boiling_point: Celsius) -> Design {
+  Design {
+    ..self,
+    boiling_point,
+    water_in: min(@water_in, boiling_point),
+    steam_out: max(@steam_out, boiling_point),
+  }
+}

@@ -1,0 +1,45 @@
+// Reads what someone has typed in a field. An entry is taken exactly as it's written, or refused.
+import ./design { Design, Thousandths }
+import ./setting { Setting }
+
+pub data Refusal { reason: Text }
+
+pub fn enter(design: Design, setting: Setting, typed: Str) -> Design fails Refusal {
+  value = read_number(typed, setting.places) else fail Refusal { reason: asked_for(setting.places) }
+  if value < setting.lowest or value > setting.highest {
+    range = "{setting.format(setting.lowest)} to {setting.with_unit(setting.highest)}"
+    fail Refusal { reason: "Enter {range}." }
+  }
+
+  (lowest, highest) = setting.limits_in(design)
+  if value < lowest or value > highest { fail Refusal { reason: out_of_order(design, setting) } }
+  setting.set_in(design, value)
+}
+
+// A comma is a decimal mark, as it is in Morocco. Extra places are refused even if they're zeros,
+// so that "18,000" tonnes is never taken for 18.
+fn read_number(typed: Str, places: u8) -> Int? {
+  text = typed.trim().replace(",", ".")
+  (_, fraction) = text.cut('.')
+  if fraction is some(digits) and digits.size > places { return none }
+
+  // An exponent could hide more places, as in "1e-2".
+  if text.lower_ascii().has('e') { return none }
+  number = try Thousandths.read(text)
+  number.units / Int(10).pow(3 - Int(places))
+}
+
+table asked_for(places: u8) -> Str {
+  0    => "Enter a whole number, with no commas."
+  1    => "Enter a number, to at most one decimal place."
+  else => "Enter a number, to at most three decimal places."
+}
+
+fn out_of_order(design: Design, setting: Setting) -> Text {
+  match setting {
+    :salt_in => "The salt must arrive hotter than it leaves ({design.salt_out} °C)."
+    :salt_out => "The salt must leave colder than it arrives ({design.salt_in} °C)."
+    :water_in => "Water can't be above its boiling point ({design.boiling_point} °C)."
+    else => "Steam can't be below its boiling point ({design.boiling_point} °C)."
+  }
+}

@@ -1,0 +1,41 @@
+import ./samples { plain }
+
+fn refusal(setting: Setting, typed: Str) -> Text {
+  _ = enter(plain, setting, typed) catch e { return e.reason }
+  "taken"
+}
+
+test "a number may have a point or a comma, and fewer places" {
+  expect enter(plain, :salt_capacity, each("1.5", " 1,5 ", "1.500")).salt_capacity == 1.5
+  expect enter(plain, :salt_capacity, ".5").salt_capacity == 0.5
+  expect enter(plain, :salt_in, each("565", "565.")).salt_in == 565
+}
+
+test "a comma between thousands is refused, and not misread" {
+  expect refusal(:hot_tank, "18,000") == "Enter a whole number, with no commas."
+  expect refusal(:latent_heat, "1,200") == "Enter a number, to at most one decimal place."
+}
+
+test "what isn't a number is refused" {
+  typed = each("", " ", ".", "-", "hot", "1e3", "1E-2", "5 5", "99999999999999999999")
+  expect refusal(:salt_minimum, typed) == "Enter a number, to at most one decimal place."
+}
+
+test "a refusal says what's allowed" {
+  expect refusal(:steam_flow, each("0", "-5", "2000.1")) == "Enter 0.1 to 2000.0 kg/s."
+  expect refusal(:salt_in, "300") == "The salt must arrive hotter than it leaves (300.0 °C)."
+  expect refusal(:salt_out, "550") == "The salt must leave colder than it arrives (550.0 °C)."
+  expect refusal(:water_in, "300.1") == "Water can't be above its boiling point (300.0 °C)."
+  expect refusal(:steam_out, "299.9") == "Steam can't be below its boiling point (300.0 °C)."
+}
+
+test "the boiling point carries an end that it passes" {
+  expect enter(plain, :boiling_point, "180")
+    == Design { ..plain, boiling_point: 180, water_in: 180 }
+  expect enter(plain, :boiling_point, "470")
+    == Design { ..plain, boiling_point: 470, steam_out: 470 }
+}
+
+test "what a field shows reads back the same" (design: Design, setting: Setting) {
+  expect enter(design, setting, setting.format(setting.value_in(design))) == design
+}
