@@ -1,0 +1,21 @@
+.inputs {
+  grid-area: inputs;
+  display: grid;
+  grid-template-columns: repeat(auto-fit, minmax(16rem, 1fr));
+  gap: 1rem 2rem;
+  align-content: start;
+}
+.group { display: grid; gap: 0.3rem; align-content: start; }
+h2 { padding-bottom: 0.15rem; border-bottom: 1px solid var(--rule); color: var(--tone); font-size: 1.05rem; }
+
+.field {
+  display: grid;
+  grid-template-columns: 1fr 4.6rem 2.9rem;
+  gap: 0.35rem;
+  align-items: center;
+  font-size: 0.83rem;
+  font-weight: 400;
+}
+input { width: 100%; min-width: 0; min-height: 1.9rem; height: auto; padding: 0 0.45rem; background: var(--paper); text-align: right; }
+.unit { color: var(--muted-foreground); font-size: 0.75rem; }
+.mistake { color: var(--bad); font-size: 0.8rem; }

@@ -1,0 +1,28 @@
+import test_tabs { role }
+import ./steps { enter, figures, open_plain }
+
+with test_tabs
+
+test "a refused entry stays to be corrected, and changes nothing" {
+  tab = open_plain()
+  enter(tab, "Water in", "320")
+  expect tab.texts(role(:alert))
+    == ["Water can't be above its boiling point (300.0 °C). Still using 200.0."]
+  expect tab.value("Water in") == "320" and figures(tab)[0] == "500.0 kg/s"
+  enter(tab, "Water in", "300")
+  expect tab.count(role(:alert)) == 0 and figures(tab)[0] == "400.0 kg/s"
+}
+
+test "Escape, or another change, puts back the value that's in use" {
+  tab = open_plain()
+  enter(tab, "Steam flow", "")
+  expect tab.count(role(:alert)) == 1
+  if each(true, false) { tab.press("escape") } else { enter(tab, "Salt in", "560") }
+  expect tab.count(role(:alert)) == 0 and tab.value("Steam flow") == "100.0"
+}
+
+test "a half-typed number isn't used" {
+  tab = open_plain()
+  tab.type("Salt out", "2")
+  expect figures(tab)[0] == "500.0 kg/s"
+}

@@ -1,0 +1,20 @@
+/* The heights leave room for the longest wording, so that nothing jumps during a drag. */
+.verdict {
+  --tone: var(--good);
+  min-height: 5.75rem;
+  padding: 0.7rem 0.85rem;
+  border-radius: 0.6rem;
+  background: color-mix(in srgb, var(--tone) 12%, var(--paper));
+  font-size: 0.85rem;
+}
+.verdict.rejected { --tone: var(--bad); }
+.verdict h2 { display: flex; align-items: center; gap: 0.45rem; margin-bottom: 0.2rem; color: var(--tone); }
+
+.figures { display: grid; grid-template-columns: 1fr 1fr; gap: 0.8rem 0.5rem; }
+.figures div { display: block; min-width: 0; }
+dt, .note { color: var(--muted-foreground); font-size: 0.78rem; }
+dt { font-weight: 600; }
+.value { font: 600 1.55rem/1.2 var(--font-heading); overflow-wrap: anywhere; }
+
+.advice { display: grid; gap: 0.4rem; align-content: start; }
+.advice p { min-height: 2lh; font-size: 0.85rem; }

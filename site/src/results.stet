@@ -1,0 +1,59 @@
+// The verdict and the main figures.
+import icons { Icon }
+import ./design { Design }
+import ./heat { duty }
+import ./pinch { pinch, pinch_corner }
+import ./verdict { is_accepted }
+import ./wording
+import ./workbench
+
+pub view Results(design: Design) {
+  <Verdict design={design}/>
+  <dl class="figures">
+    <Figure
+      name="Salt flow"
+      value={wording.flow(design)}
+      note="cooled by {design.salt_in - design.salt_out} K"
+    />
+    <Figure name="Hot tank lasts" value={wording.hours(design)} note="with no sun"/>
+    <Figure name="Pinch" value="{pinch(design)} K" note={wording.place(pinch_corner(design))}/>
+    <Figure name="Heat" value="{duty(design).rounded()} MW" note="from salt to water"/>
+  </dl>
+  <div class="advice">
+    <p>{wording.advice(design)}</p>
+    <button
+      class="primary"
+      disabled={workbench.least_flow is none or workbench.least_flow == design}
+      on.click={workbench.use_least_flow()}
+    >
+      "Use the least flow"
+    </button>
+  </div>
+}
+
+view Verdict(design: Design) {
+  <div class="verdict" class.rejected={not is_accepted(design)}>
+    <h2 aria-live="polite">
+      if is_accepted(design) {
+        <Icon name={icons.circle_check}/>
+        "Design accepted"
+      } else {
+        <Icon name={icons.octagon_x}/>
+        "Design rejected"
+      }
+    </h2>
+    if is_accepted(design) {
+      <p>"The pinch has {pinch(design) - design.minimum_pinch} K to spare."</p>
+      <p>"The salt has {design.salt_out - design.salt_minimum} K to spare."</p>
+    }
+    for fault in wording.faults(design) { <p>{fault}</p> }
+  </div>
+}
+
+view Figure(name: Str, value: Str, note: Str) {
+  <div>
+    <dt>{name}</dt>
+    <dd class="value">{value}</dd>
+    <dd class="note">{note}</dd>
+  </div>
+}

@@ -1,0 +1,55 @@
+import test_tabs { open_tab }
+import ./steps { enter, figures, open_plain, verdict }
+
+with test_tabs
+
+test "the page opens on a design that's accepted, with flow to save" {
+  tab = open_tab("/")
+
+  // 120 × (5.39 × 79.7 + 1194.3 + 3.58 × 215.3) = 287,359 kW, and the salt gives 1.52 × 225 kJ/kg.
+  expect figures(tab) == ["840.2 kg/s", "5.9 h", "25.0 K", "287.4 MW"]
+  expect tab.is_visible("Design accepted") and tab.is_enabled("Use the least flow")
+}
+
+test "the least flow closes the pinch to its minimum" {
+  tab = open_plain()
+  expect figures(tab) == ["500.0 kg/s", "5.0 h", "50.0 K", "200.0 MW"]
+  expect tab.is_visible("where boiling starts") and tab.is_visible("cooled by 250.0 K")
+  expect verdict(tab)
+    == ["Design accepted", "The pinch has 40.0 K to spare.", "The salt has 60.0 K to spare."]
+  expect tab.is_visible("The pinch allows as little as 416.7 kg/s, which would last 6.0 h.")
+
+  tab.click("Use the least flow")
+  expect figures(tab) == ["416.7 kg/s", "6.0 h", "10.0 K", "200.0 MW"]
+  expect tab.value("Salt out") == "250.0" and tab.is_disabled("Use the least flow")
+  expect tab.is_visible("This is the least flow that the pinch allows.")
+}
+
+test "a rejection gives each of its reasons" {
+  tab = open_plain()
+  enter(tab, "Salt out", "245")
+  expect verdict(tab) == ["Design rejected", "The pinch is 4.0 K too narrow."]
+  enter(tab, "Salt out", "225")
+  expect verdict(tab) == [
+    "Design rejected",
+    "The curves cross, so heat can't flow.",
+    "The salt falls 15.0 K below its minimum.",
+  ]
+  expect tab.is_visible("The pinch needs at least 416.7 kg/s, which would last 6.0 h.")
+}
+
+test "the salt's minimum can reject a design by itself" {
+  tab = open_plain()
+  enter(tab, "Salt minimum", "350")
+  expect verdict(tab) == ["Design rejected", "The salt falls 50.0 K below its minimum."]
+  expect tab.is_visible("The salt's minimum needs at least 625.0 kg/s, which would last 4.0 h.")
+}
+
+test "when no flow is enough, following the advice helps" {
+  tab = open_plain()
+  enter(tab, "Salt in", "465")
+  expect tab.is_visible("No flow is enough. The salt must arrive at 470.0 °C or more.")
+  expect tab.is_visible("at the hot end") and tab.is_disabled("Use the least flow")
+  enter(tab, "Salt in", "470")
+  expect tab.is_visible("Design accepted")
+}
