@@ -8,15 +8,20 @@
   --paper: light-dark(#fffdf8, #221e27);
   --rule: light-dark(#e4d8c4, #3a3441);
   --salt: light-dark(#b95800, #ffa94d);
+  --salt-line: light-dark(#e07410, #ffa94d);
   --water: light-dark(#2748c4, #8fa9ff);
   --good: light-dark(#0f7350, #5cd6a4);
   --bad: light-dark(#c01a3e, #ff8098);
 }
 
 body { background: var(--sand); font-variant-numeric: lining-nums tabular-nums; }
+p, dl, dd, ul { margin: 0; }
 
 .tone-salt { --tone: var(--salt); }
 .tone-water { --tone: var(--water); }
+.tone-preheater { --tone: light-dark(#2a9db5, #5cc8de); }
+.tone-boiler { --tone: var(--water); }
+.tone-superheater { --tone: light-dark(#9a5fd0, #cda0f5); }
 .tone-plain { --tone: var(--foreground); }
 
 .page { max-width: 96rem; margin: 0 auto; padding: 1rem 1.5rem 3rem; }

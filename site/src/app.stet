@@ -1,3 +1,4 @@
+import ./chart { Chart }
 import ./inputs { Inputs }
 import ./results { Results }
 import ./workbench
@@ -13,6 +14,7 @@ view Page() {
       </hgroup>
     </header>
     <main class="bench">
+      <Chart design={workbench.design} axis={workbench.graph_axis}/>
       <section class="results panel" aria-label="Results">
         <Results design={workbench.design}/>
       </section>

@@ -16,6 +16,7 @@ h2 { padding-bottom: 0.15rem; border-bottom: 1px solid var(--rule); color: var(-
   font-size: 0.83rem;
   font-weight: 400;
 }
+.field > * { grid-area: auto; }
 input { width: 100%; min-width: 0; min-height: 1.9rem; height: auto; padding: 0 0.45rem; background: var(--paper); text-align: right; }
 .unit { color: var(--muted-foreground); font-size: 0.75rem; }
 .mistake { color: var(--bad); font-size: 0.8rem; }

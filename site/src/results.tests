@@ -6,8 +6,8 @@ with test_tabs
 test "the page opens on a design that's accepted, with flow to save" {
   tab = open_tab("/")
 
-  // 120 × (5.39 × 79.7 + 1194.3 + 3.58 × 215.3) = 287,359 kW, and the salt gives 1.52 × 225 kJ/kg.
-  expect figures(tab) == ["840.2 kg/s", "5.9 h", "25.0 K", "287.4 MW"]
+  // 120 × (5.39 × 79.7 + 1194.3 + 3.68 × 195.3) = 281,110 kW, and the salt gives 1.52 × 245 kJ/kg.
+  expect figures(tab) == ["754.9 kg/s", "6.6 h", "40.2 K", "281.1 MW"]
   expect tab.is_visible("Design accepted") and tab.is_enabled("Use the least flow")
 }
 

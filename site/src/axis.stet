@@ -1,0 +1,54 @@
+// Where things go on the graph, in percent from its top left corner.
+import ./design { Design }
+import ./heat { Corner, heat_up_to, total_heat }
+
+// The temperatures at the bottom and top of the graph, in °C.
+pub data Axis { low: Int, high: Int } where low < high
+
+// An axis that holds both curves, with room for the labels at their ends.
+pub fn Axis.around(design: Design) -> Axis {
+  low = coldest(design)
+  high = max(hottest(design), design.salt_minimum.to_int(:ceiling))
+  margin = max((high - low) / 8, 10)
+  Axis { low: (low - margin).floor_div(25) * 25, high: (high + margin).ceil_div(25) * 25 }
+}
+
+// This axis, made just long enough to hold both curves.
+pub fn Axis.stretched_for(self, design: Design) -> Axis {
+  Axis { low: min(@low, coldest(design)), high: max(@high, hottest(design)) }
+}
+
+fn coldest(design: Design) -> Int { min(design.salt_out, design.water_in).to_int(:floor) }
+
+fn hottest(design: Design) -> Int { max(design.salt_in, design.steam_out).to_int(:ceiling) }
+
+pub fn Axis.span(self) -> F64 { F64(@high - @low) }
+
+pub fn Axis.y(self, celsius: F64) -> F64 { 100.0 * (F64(@high) - celsius) / @span() }
+
+pub fn Axis.ticks(self) -> List<Int> {
+  step = tick_step(@high - @low)
+  var ticks = List<Int>()
+  for count in @low.ceil_div(step)..=@high.floor_div(step) { ticks.push(count * step) }
+  ticks
+}
+
+table tick_step(span: Int) -> Int {
+  0..=100   => 10
+  101..=250 => 25
+  251..=550 => 50
+  else      => 100
+}
+
+pub fn x_of(design: Design, corner: Corner) -> F64 {
+  100.0 * F64(heat_up_to(design, corner)) / F64(total_heat(design))
+}
+
+test "every end of both curves is on the graph" (design: Design) {
+  axis = Axis.around(design)
+  for end in [design.salt_in, design.salt_out, design.water_in, design.steam_out] {
+    expect 0.0 < axis.y(F64(end)) < 100.0
+  }
+
+  expect 2 <= axis.ticks().size <= 12
+}

@@ -1,0 +1,63 @@
+.chart { --left: 5.5rem; --right: 2rem; grid-area: chart; display: flex; flex-direction: column; }
+
+.legend { display: flex; flex-wrap: wrap; gap: 0.1rem 1rem; padding: 0; list-style: none; color: var(--muted-foreground); font-size: 0.78rem; }
+.legend li { display: flex; align-items: center; gap: 0.35rem; margin: 0; }
+.legend li::before { content: ""; width: 1.1rem; }
+.key-salt::before { border-top: 3px solid var(--salt-line); }
+.key-water::before { border-top: 3px solid var(--water); }
+.key-band::before { border-top: 10px solid var(--water); opacity: 0.2; }
+.key-least::before { border-top: 2px dashed var(--salt-line); }
+
+.plot { position: relative; flex: 1; min-height: 25rem; margin: 1.5rem var(--right) 0 var(--left); user-select: none; }
+.plot > div, .plot > svg { position: absolute; }
+.plot > svg { width: 100%; height: 100%; overflow: visible; }
+
+.boiling { top: 0; bottom: 0; border-inline: 1px solid var(--rule); background: color-mix(in srgb, var(--water) 3%, transparent); }
+.tick, .too-cold { left: calc(-1 * var(--left)); right: calc(-1 * var(--right)); color: var(--muted-foreground); font-size: 0.72rem; }
+.tick { border-top: 1px solid color-mix(in srgb, var(--rule) 70%, transparent); }
+.tick span { position: absolute; bottom: 0; }
+
+.too-cold {
+  --tone: var(--muted-foreground);
+  bottom: 0;
+  padding: 0.15rem 0.4rem;
+  overflow: hidden;
+  border-top: 1px solid var(--tone);
+  background: repeating-linear-gradient(135deg, color-mix(in srgb, var(--tone) 13%, transparent) 0 1px, transparent 1px 8px);
+  color: var(--tone);
+  font-weight: 600;
+  text-align: right;
+}
+
+.pinch-tag {
+  --tone: var(--good);
+  --offset: 0.4rem;
+  translate: var(--offset) 0.4rem;
+  padding: 0.1rem 0.55rem;
+  border-radius: 0 0.7rem 0.7rem;
+  background: var(--tone);
+  color: var(--paper);
+  font-size: 0.8rem;
+  font-weight: 600;
+  white-space: nowrap;
+  pointer-events: none;
+}
+.pinch-tag.leftward { translate: calc(-100% - var(--offset)) calc(-100% - 0.2rem); border-radius: 0.7rem 0.7rem 0; }
+.pinch-tag.beside-handle { --offset: 2.2rem; }
+.broken { --tone: var(--bad); }
+
+.heat-axis { margin: 0 var(--right) 0 var(--left); }
+.heat-axis p { display: flex; justify-content: space-between; color: var(--muted-foreground); font-size: 0.75rem; }
+.bar { display: flex; height: 0.55rem; margin-bottom: 0.15rem; }
+.bar div { background: var(--tone); }
+
+.shares { display: grid; grid-template-columns: repeat(3, 1fr); gap: 0.5rem; margin: 0.6rem var(--right) 0 var(--left); }
+.shares div { display: block; padding-left: 0.55rem; border-left: 4px solid var(--tone); }
+.shares dt, .shares span { color: var(--muted-foreground); font-size: 0.78rem; white-space: nowrap; }
+.shares strong { font: 600 1.35rem/1.1 var(--font-heading); }
+
+@media (max-width: 34rem) {
+  .chart { --left: 4rem; --right: 1.5rem; padding-inline: 0.6rem; }
+  .shares { margin-inline: 0; }
+  .shares span { display: block; }
+}
