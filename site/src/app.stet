@@ -4,7 +4,7 @@ import ./results { Results }
 import ./workbench
 
 view Page() {
-  <div class="page">
+  <div class="page" on.keydown.escape={workbench.cancel_drag()}>
     <header class="masthead">
       <hgroup>
         <h1>"Salt and Steam Pinch"</h1>

@@ -1,5 +1,8 @@
 .chart { --left: 5.5rem; --right: 2rem; grid-area: chart; display: flex; flex-direction: column; }
 
+.hint { margin-bottom: 0.3rem; }
+.hint strong { color: var(--salt); }
+
 .legend { display: flex; flex-wrap: wrap; gap: 0.1rem 1rem; padding: 0; list-style: none; color: var(--muted-foreground); font-size: 0.78rem; }
 .legend li { display: flex; align-items: center; gap: 0.35rem; margin: 0; }
 .legend li::before { content: ""; width: 1.1rem; }

@@ -3,6 +3,7 @@
 import ./axis { Axis, x_of }
 import ./curves { Curves }
 import ./design { Design }
+import ./handles { Handles }
 import ./heat { Exchanger, duty, salt_at, water_at }
 import ./pinch { pinch, pinch_corner }
 import ./shares { megawatts, percent }
@@ -11,6 +12,11 @@ import ./wording
 
 pub view Chart(design: Design, axis: Axis) {
   <section class="chart panel" aria-label="Temperature against heat transferred">
+    <p class="hint">
+      "Drag any ring. Pull "
+      <strong>"Salt out"</strong>
+      " down until the line rests on the blue band."
+    </p>
     <Legend/>
     <div class="plot">
       <Backdrop design={design} axis={axis}/>
@@ -23,6 +29,7 @@ pub view Chart(design: Design, axis: Axis) {
         <Curves design={design} axis={axis}/>
       </svg>
       <PinchTag design={design} axis={axis}/>
+      <Handles design={design} axis={axis}/>
     </div>
     <HeatAxis design={design}/>
   </section>

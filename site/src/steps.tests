@@ -21,3 +21,22 @@ pub fn open_plain() -> BrowserTab {
 pub fn figures(tab: BrowserTab) -> List<Text> { tab.texts(css(".figures .value")) }
 
 pub fn verdict(tab: BrowserTab) -> List<Text> { tab.texts(css(".verdict h2, .verdict p")) }
+
+// Presses on the plain design's graph, at `across` of its width, and moves from one temperature to
+// another. The button stays down.
+pub fn pull(tab: BrowserTab, across: F64, from: F64, to: F64) {
+  point_at(tab, across, from)
+  tab.pointer_down()
+  point_at(tab, across, to)
+}
+
+pub fn point_at(tab: BrowserTab, across: F64, celsius: F64) {
+  (x, y) = pixel_at(tab, across, celsius)
+  tab.point_at(css("#handles"), x, y)
+}
+
+// The plain design's axis runs from 150 to 600 °C.
+pub fn pixel_at(tab: BrowserTab, across: F64, celsius: F64) -> (F64, F64) {
+  graph = tab.bounding_box(css("#handles"))
+  (1.0 + across * (graph.width - 2.0), graph.height * (600.0 - celsius) / 450.0)
+}

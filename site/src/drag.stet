@@ -1,0 +1,52 @@
+// What a drag on the graph does to a design.
+import ./axis { Axis }
+import ./design { Design, Tenths }
+import ./least_flow { with_least_flow }
+import ./setting { Setting }
+
+// The salt's outlet snaps to the least flow from within this part of the graph's height.
+const snap_reach = 0.01
+
+pub type Grip = end(Setting) | salt_line
+
+// Each move is worked out from the design and the axis that the drag began with. So errors don't
+// build up, and the scale doesn't shift under the pointer.
+pub data Drag { grip: Grip, pointer: Int, start: Design, start_y: F64, rise: F64 = 0.0 }
+
+// `y` and `height` are in pixels, from the top of the graph.
+pub fn Drag.move_to(edit self, y: F64, height: F64) {
+  if height > 0.0 { @rise = (@start_y - y) / height }
+}
+
+pub fn Drag.design(self) -> Design {
+  span = Axis.around(@start).span()
+  degrees = (@rise * span).round().to_int_clamped(-1000, 1000)
+  if degrees == 0 { return @start }
+
+  match @grip {
+    :salt_line => shift_salt(@start, Tenths(degrees))
+    :end(:salt_out) => snapped(move_end(@start, :salt_out, degrees), snap_reach * span)
+    :end(setting) => move_end(@start, setting, degrees)
+  }
+}
+
+pub fn Drag.axis(self) -> Axis { Axis.around(@start).stretched_for(@design()) }
+
+// A pointer isn't fine enough for tenths, so the end lands on a whole degree.
+fn move_end(design: Design, setting: Setting, degrees: Int) -> Design {
+  nearest_degree = (setting.value_in(design) + 5) / 10
+  setting.set_in(design, 10 * (nearest_degree + degrees))
+}
+
+fn snapped(design: Design, reach: F64) -> Design {
+  best = with_least_flow(design) else return design
+  if F64((best.salt_out - design.salt_out).abs()) <= reach { best } else { design }
+}
+
+fn shift_salt(design: Design, wanted: Tenths) -> Design {
+  // The line keeps its slope, and so the salt keeps its flow.
+  claim result.salt_in - result.salt_out == design.salt_in - design.salt_out
+
+  shift = wanted.clamp(-design.salt_out, Tenths.units(Setting.salt_in.highest) - design.salt_in)
+  Design { ..design, salt_in: design.salt_in + shift, salt_out: design.salt_out + shift }
+}

@@ -1,0 +1,88 @@
+// The parts of the graph that can be dragged, which lie over the rest of it.
+import page
+import ./axis { Axis }
+import ./curves { salt_points }
+import ./design { Design }
+import ./drag { Grip }
+import ./setting { Setting }
+import ./workbench
+
+pub view Handles(design: Design, axis: Axis) {
+  // At each end, the hotter handle has its label above it, and the other has it below.
+  is_cold_end_clear = design.salt_out >= design.water_in
+  is_hot_end_clear = design.salt_in >= design.steam_out
+
+  <div
+    id="handles"
+    on.pointermove={workbench.move_pointer(event.id, event.y, event.height)}
+    on.pointerup={workbench.let_go(event.id)}
+    on.pointercancel={workbench.cancel_drag()}
+  >
+    <svg viewBox="0 0 100 100" preserveAspectRatio="none" aria-hidden="true">
+      <polyline
+        points={salt_points(design, axis)}
+        on.pointerdown={grab(:salt_line, event)}
+        on.pointermove={}
+      />
+    </svg>
+    <Handle setting={:water_in} design={design} axis={axis} is_upper={not is_cold_end_clear}/>
+    <Handle setting={:salt_out} design={design} axis={axis} is_upper={is_cold_end_clear}/>
+    <Handle setting={:steam_out} design={design} axis={axis} is_upper={not is_hot_end_clear}/>
+    <Handle setting={:salt_in} design={design} axis={axis} is_upper={is_hot_end_clear}/>
+  </div>
+}
+
+// The label is part of the handle, so two handles at the same temperature can each be picked up.
+view Handle(setting: Setting, design: Design, axis: Axis, is_upper: Bool) {
+  tenths = setting.value_in(design)
+  (lowest, highest) = setting.limits_in(design)
+
+  <div
+    class="handle {setting.name}"
+    class.upper={is_upper}
+    style.top="{axis.y(F64(tenths) / 10.0)}%"
+    role="slider"
+    tabindex="0"
+    aria-label="{setting.label} handle"
+    aria-orientation="vertical"
+    aria-valuemin={F64(lowest) / 10.0}
+    aria-valuemax={F64(highest) / 10.0}
+    aria-valuenow={F64(tenths) / 10.0}
+    aria-valuetext={setting.with_unit(tenths)}
+    on.pointerdown={grab(:end(setting), event)}
+    on.pointermove={}
+    on.keydown={press(setting, event)}
+  >
+    <span class="knob"></span>
+    <span class="reading"><small>{setting.label}</small>{setting.with_unit(tenths)}</span>
+  </div>
+}
+
+fn grab(grip: Grip, event: PointerEvent) {
+  if event.button != 0 { return }
+  graph = page.rect("#handles") else return
+  workbench.grab(grip, event.id, event.client_y - graph.y)
+}
+
+fn press(setting: Setting, event: KeyEvent) {
+  if event.ctrl or event.alt or event.meta { return }
+  degrees = step_for(event.key) else return
+  event.prevent_default()
+  workbench.nudge(setting, if event.shift { degrees } else { 10 * degrees })
+}
+
+table step_for(key: Str) -> Int? {
+  "ArrowUp" or "ArrowRight"  => 1
+  "ArrowDown" or "ArrowLeft" => -1
+  "PageUp"                   => 10
+  "PageDown"                 => -10
+  else                       => none
+}
+
+// A button that's let go in another window is never reported.
+task cancel_drag_on_leaving {
+  loop {
+    await Window.wait_for(["blur"])
+    workbench.cancel_drag()
+  }
+}
