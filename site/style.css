@@ -14,7 +14,7 @@
   --bad: light-dark(#c01a3e, #ff8098);
 }
 
-body { background: var(--sand); font-variant-numeric: lining-nums tabular-nums; }
+html, body { background: var(--sand); font-variant-numeric: lining-nums tabular-nums; }
 p, dl, dd, ul { margin: 0; }
 
 .tone-salt { --tone: var(--salt); }
@@ -29,14 +29,14 @@ p, dl, dd, ul { margin: 0; }
 
 .masthead { display: flex; flex-wrap: wrap; gap: 0.6rem 2rem; align-items: center; justify-content: space-between; margin-bottom: 1rem; }
 .masthead h1 { font-size: 2rem; line-height: 1.1; }
-h2 { font-size: 1.2rem; }
+h2 { font: 600 1.3rem/1.3 var(--font-heading); }
 
 .bench {
   display: grid;
   grid-template: "inputs chart results" / 16.75rem minmax(0, 1fr) 19.5rem;
   gap: 1rem;
 }
-.results { grid-area: results; display: grid; grid-template-columns: repeat(auto-fit, minmax(16rem, 1fr)); gap: 0.9rem; align-content: start; }
+.results { grid-area: results; display: grid; grid-template-rows: auto auto auto 1fr; gap: 0.9rem; }
 
 @media (max-width: 75rem) {
   .bench { grid-template: "chart results" "inputs inputs" / minmax(0, 1fr) 19.5rem; }

@@ -1,4 +1,5 @@
 import ./chart { Chart }
+import ./close_up { CloseUp }
 import ./inputs { Inputs }
 import ./results { Results }
 import ./workbench
@@ -17,6 +18,7 @@ view Page() {
       <Chart design={workbench.design} axis={workbench.graph_axis}/>
       <section class="results panel" aria-label="Results">
         <Results design={workbench.design}/>
+        <CloseUp design={workbench.design}/>
       </section>
       <Inputs/>
     </main>

@@ -43,3 +43,12 @@ test "only the limit that's broken is marked" {
   enter(tab, "Salt minimum", "270")
   expect tab.texts(css(".broken")) == ["Salt minimum 270.0 °C"]
 }
+
+test "the close-up follows the pinch" {
+  tab = open_plain()
+  expect tab.texts(css(".close-up span")) == ["Salt 350.0 °C", "Water 300.0 °C"]
+  expect tab.attribute(css(".close-up svg"), "viewBox") == "14 0 12 100"
+  enter(tab, "Steam out", "545")
+  expect tab.texts(css(".close-up span")) == ["Salt 550.0 °C", "Water 545.0 °C"]
+  expect tab.attribute(css(".close-up svg"), "viewBox") == "94 0 12 100"
+}

@@ -30,13 +30,12 @@ polyline { fill: none; stroke: transparent; stroke-width: 18; vector-effect: non
 
 .reading {
   margin-block: 0.3rem;
-  padding-inline: 0.2rem;
-  border-radius: 0.3rem;
-  background: color-mix(in srgb, var(--paper) 85%, transparent);
+  text-shadow: 0 0 3px var(--paper), 0 0 3px var(--paper);
   font-size: 0.85rem;
   font-weight: 700;
   line-height: 1.15;
   text-align: center;
   white-space: nowrap;
 }
+.steam_out .reading { translate: 0.8rem; }
 .reading small { display: block; color: inherit; font-size: 0.72rem; font-weight: 400; }

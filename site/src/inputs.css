@@ -6,7 +6,7 @@
   align-content: start;
 }
 .group { display: grid; gap: 0.3rem; align-content: start; }
-h2 { padding-bottom: 0.15rem; border-bottom: 1px solid var(--rule); color: var(--tone); font-size: 1.05rem; }
+h2 { padding-bottom: 0.15rem; border-bottom: 1px solid var(--rule); color: var(--tone); font-size: 1.1rem; }
 
 .field {
   display: grid;
