@@ -38,6 +38,9 @@ h2 { font: 600 1.3rem/1.3 var(--font-heading); }
 }
 .results { grid-area: results; display: grid; grid-template-rows: auto auto auto 1fr; gap: 0.9rem; }
 
+.chapter { margin-top: 2rem; }
+.chapter > header { display: flex; flex-wrap: wrap; gap: 0.6rem 2rem; align-items: end; justify-content: space-between; margin-bottom: 0.75rem; }
+
 @media (max-width: 75rem) {
   .bench { grid-template: "chart results" "inputs inputs" / minmax(0, 1fr) 19.5rem; }
 }

@@ -1,6 +1,7 @@
 import ./chart { Chart }
 import ./close_up { CloseUp }
 import ./inputs { Inputs }
+import ./plant { Plant }
 import ./results { Results }
 import ./workbench
 
@@ -14,13 +15,16 @@ view Page() {
         </p>
       </hgroup>
     </header>
-    <main class="bench">
-      <Chart design={workbench.design} axis={workbench.graph_axis}/>
-      <section class="results panel" aria-label="Results">
-        <Results design={workbench.design}/>
-        <CloseUp design={workbench.design}/>
-      </section>
-      <Inputs/>
+    <main>
+      <div class="bench">
+        <Chart design={workbench.design} axis={workbench.graph_axis}/>
+        <section class="results panel" aria-label="Results">
+          <Results design={workbench.design}/>
+          <CloseUp design={workbench.design}/>
+        </section>
+        <Inputs/>
+      </div>
+      <Plant design={workbench.design}/>
     </main>
   </div>
 }
