@@ -3,6 +3,7 @@ import icons { Icon }
 import ./design { Design }
 import ./night { Minute }
 import ./pipework { Pipework }
+import ./scenery { Scenery }
 
 pub view Plant(design: Design) {
   var minute: Minute = 0
@@ -48,6 +49,7 @@ pub view Plant(design: Design) {
     </header>
     <div class="scene" tabindex="0" role="group" aria-label="The plant">
       <svg viewBox="0 0 1200 430">
+        <Scenery minute={@minute} is_lit={night.is_running(design, @minute)}/>
         <Pipework design={design} minute={@minute}/>
       </svg>
     </div>

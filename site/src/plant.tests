@@ -48,3 +48,11 @@ test "the night can be paused, stops at sunrise, and starts over" {
   tab.click("Run the night")
   expect tab.texts(css("time")) == ["19:00"]
 }
+
+test "the least flow relights a town that had gone dark" {
+  tab = open_plain()
+  tab.type("Time of night", "330")
+  expect tab.count(css(".town.lit")) == 0
+  tab.click("Use the least flow")
+  expect tab.count(css(".town.lit")) == 1
+}
