@@ -7,6 +7,7 @@
   --sand: light-dark(#f7efe2, #17141b);
   --paper: light-dark(#fffdf8, #221e27);
   --rule: light-dark(#e4d8c4, #3a3441);
+  --secondary: light-dark(#eddfc8, #322c39);
   --salt: light-dark(#b95800, #ffa94d);
   --salt-line: light-dark(#e07410, #ffa94d);
   --water: light-dark(#2748c4, #8fa9ff);
@@ -29,6 +30,7 @@ p, dl, dd, ul { margin: 0; }
 
 .masthead { display: flex; flex-wrap: wrap; gap: 0.6rem 2rem; align-items: center; justify-content: space-between; margin-bottom: 1rem; }
 .masthead h1 { font-size: 2rem; line-height: 1.1; }
+.toolbar { display: flex; flex-wrap: wrap; }
 h2 { font: 600 1.3rem/1.3 var(--font-heading); }
 
 .bench {

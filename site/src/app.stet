@@ -3,10 +3,11 @@ import ./close_up { CloseUp }
 import ./inputs { Inputs }
 import ./plant { Plant }
 import ./results { Results }
+import ./toolbar { Toolbar }
 import ./workbench
 
 view Page() {
-  <div class="page" on.keydown.escape={workbench.cancel_drag()}>
+  <div class="page" on.keydown={toolbar.press(event)}>
     <header class="masthead">
       <hgroup>
         <h1>"Salt and Steam Pinch"</h1>
@@ -14,6 +15,7 @@ view Page() {
           "How little molten salt can raise the steam, and how far into the night will it last?"
         </p>
       </hgroup>
+      <Toolbar/>
     </header>
     <main>
       <div class="bench">

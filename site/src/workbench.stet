@@ -1,4 +1,6 @@
 // The design that's being worked on, and every way to change it.
+import storage
+import extra/undo { History }
 import ./axis { Axis }
 import ./design { Design }
 import ./drag { Drag, Grip }
@@ -6,17 +8,42 @@ import ./examples
 import ./least_flow { with_least_flow }
 import ./setting { Setting }
 
+live saved = storage.slot("design", examples.tower, on.outside_change: follow_other_tab())
+var history = History<Design>.new()
+
 // A drag is only a preview until it's let go, so there's nothing to restore if it's canceled.
-var settled: Design = examples.tower
 var held: Drag? = none
 
-pub live design = @held?.design() else @settled
+pub live design = @held?.design() else @saved.value
 pub live graph_axis = @held?.axis() else Axis.around(@design)
 pub live least_flow = with_least_flow(@design)
+pub live can_undo = @history.can_undo()
+pub live can_redo = @history.can_redo()
 
 pub fn change_to(next: Design) {
   @held = none
-  @settled = next
+  if next == @saved.value { return }
+  @history.record(@saved.value)
+  @saved.set(next)
+}
+
+// In the middle of a drag, this takes back just the drag.
+pub fn step_back() {
+  if @held is not none { return cancel_drag() }
+  var restored = copy @saved.value
+  if @history.undo(edit restored) { @saved.set(restored) }
+}
+
+pub fn step_forward() {
+  cancel_drag()
+  var restored = copy @saved.value
+  if @history.redo(edit restored) { @saved.set(restored) }
+}
+
+// An Undo, or the end of a drag, would write over what the other tab has done.
+fn follow_other_tab() {
+  cancel_drag()
+  @history.clear()
 }
 
 pub fn use_least_flow() {

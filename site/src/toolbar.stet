@@ -1,0 +1,45 @@
+// The commands that act on the whole design, and their keys.
+import icons { Icon }
+import widgets/shortcuts
+import ./workbench
+
+type Shortcut = undo | redo
+
+const commands = [
+  shortcuts.Command { id: Shortcut.undo, label: "Undo", keys: "mod+z" },
+  shortcuts.Command { id: Shortcut.redo, label: "Redo", keys: "mod+shift+z" },
+]
+
+var listener = shortcuts.Listener()
+
+pub fn press(event: KeyEvent) {
+  if event.key == "Escape" { workbench.cancel_drag() }
+  shortcut = @listener.press(event, commands) else return
+  match shortcut {
+    :undo => workbench.step_back()
+    :redo => workbench.step_forward()
+  }
+}
+
+pub view Toolbar() {
+  <div class="toolbar">
+    <button
+      class="ghost icon"
+      aria-label="Undo"
+      title="Undo"
+      disabled={not workbench.can_undo}
+      on.click={workbench.step_back()}
+    >
+      <Icon name={icons.undo_2}/>
+    </button>
+    <button
+      class="ghost icon"
+      aria-label="Redo"
+      title="Redo"
+      disabled={not workbench.can_redo}
+      on.click={workbench.step_forward()}
+    >
+      <Icon name={icons.redo_2}/>
+    </button>
+  </div>
+}

@@ -1,0 +1,47 @@
+import test_tabs { open_tab }
+import ./steps { enter, figures, open_plain, point_at, pull }
+
+with test_tabs
+
+test "a whole drag is one step to undo and redo, and a click is none" {
+  tab = open_plain()
+  pull(tab, 0.0, 300.0, 320.0)
+  point_at(tab, 0.0, 350.0)
+  tab.pointer_up()
+  tab.click("Salt in handle")
+  tab.press("ctrl+z")
+  expect tab.value("Salt out") == "300.0"
+  tab.click("Redo")
+  expect tab.value("Salt out") == "350.0" and tab.is_disabled("Redo")
+}
+
+test "the design outlasts a reload" {
+  tab = open_plain()
+  tab.reload()
+  expect figures(tab) == ["500.0 kg/s", "5.0 h", "50.0 K", "200.0 MW"]
+}
+
+test "a saved design that's out of order is set aside" {
+  tab = open_plain()
+  text = tab.stored(:local, "design") else panic("nothing was saved")
+  tab.store(:local, "design", text.replace("550.0", "100.0"))
+  tab.reload()
+  expect tab.value("Salt in") == "565.0"
+}
+
+test "the page still works when it can't save" {
+  tab = open_plain()
+  tab.set_storage_full(true)
+  enter(tab, "Steam flow", "1000")
+  expect figures(tab)[0] == "5000.0 kg/s"
+}
+
+test "neither a drag nor Undo erases what another tab does meanwhile" {
+  first = open_plain()
+  second = open_tab("/")
+  pull(first, 0.0, 300.0, 350.0)
+  enter(second, "Steam flow", "50")
+  first.pointer_up()
+  expect figures(first)[0] == "250.0 kg/s" and figures(second)[0] == "250.0 kg/s"
+  expect first.is_disabled("Undo")
+}
