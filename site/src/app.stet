@@ -1,3 +1,4 @@
+import widgets/toasts
 import ./chart { Chart }
 import ./close_up { CloseUp }
 import ./inputs { Inputs }
@@ -28,5 +29,6 @@ view Page() {
       </div>
       <Plant design={workbench.design}/>
     </main>
+    <toasts.ToastList/>
   </div>
 }

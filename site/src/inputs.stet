@@ -1,30 +1,58 @@
 // The fields for a design's numbers.
+import widgets/toasts
+import ./design { Design }
 import ./entry
 import ./setting { Setting }
+import ./steam_table { Pressure, pressure_of }
 import ./workbench
 
 pub view Inputs() {
   <section class="inputs" aria-label="Design data">
-    <Group
-      title="Molten salt"
-      tone="salt"
-      settings={[:salt_in, :salt_out, :salt_minimum, :salt_capacity, :hot_tank]}
-    />
-    <Group
-      title="Water and steam"
-      tone="water"
-      settings={[:steam_out, :water_in, :steam_flow, :water_capacity, :steam_capacity]}
-    />
-    <Group title="Boiling" tone="water" settings={[:boiling_point, :latent_heat]}/>
-    <Group title="Exchangers" tone="plain" settings={[:minimum_pinch]}/>
+    <div class="group">
+      <h2 class="tone-salt">"Molten salt"</h2>
+      <Fields settings={[:salt_in, :salt_out, :salt_minimum, :salt_capacity, :hot_tank]}/>
+    </div>
+    <div class="group">
+      <h2 class="tone-water">"Water and steam"</h2>
+      <Fields settings={[:water_in, :steam_out, :steam_flow, :water_capacity, :steam_capacity]}/>
+    </div>
+    <div class="group">
+      <h2 class="tone-plain">"Boiling and the pinch"</h2>
+      <PressureField/>
+      <Fields settings={[:boiling_point, :latent_heat, :minimum_pinch]}/>
+    </div>
   </section>
 }
 
-view Group(title: Str, tone: Literal, settings: List<Setting>) {
-  <div class="group">
-    <h2 class="tone-{tone}">{title}</h2>
-    for setting in settings { <Field setting={setting}/> }
-  </div>
+view Fields(settings: List<Setting>) {
+  for setting in settings { <Field setting={setting}/> }
+}
+
+view PressureField() {
+  live current = pressure_of(workbench.design)
+
+  <label class="field">
+    <span>"Pressure"</span>
+    <select
+      value={@current}
+      on.change={if value is some(chosen) { change_boiling(chosen.set_in(workbench.design)) }}
+    >
+      if @current is none { <option value="">"Your own data"</option> }
+      for pressure in Pressure.all {
+        <option value={pressure.name}>"{pressure.bar} bar"</option>
+      }
+    </select>
+  </label>
+}
+
+fn change_boiling(next: Design) {
+  for end in [Setting.water_in, :steam_out] {
+    if end.value_in(next) != end.value_in(workbench.design) {
+      toasts.show("{end.label} moved with the boiling point, to {next.boiling_point} °C.")
+    }
+  }
+
+  workbench.change_to(next)
 }
 
 // An entry that was refused. It stays in its field, to be corrected.
@@ -48,7 +76,7 @@ view Field(setting: Setting) {
     }
 
     @mistake = none
-    workbench.change_to(next)
+    if setting == :boiling_point { change_boiling(next) } else { workbench.change_to(next) }
   }
 
   <label class="field">

@@ -26,3 +26,15 @@ test "a half-typed number isn't used" {
   tab.type("Salt out", "2")
   expect figures(tab)[0] == "500.0 kg/s"
 }
+
+test "a pressure fills in the boiling data, and says if that moves an end" {
+  tab = open_plain()
+  expect tab.value("Pressure") == ""
+  enter(tab, "Water in", "280")
+  tab.type("Pressure", "40 bar")
+  expect tab.value("Boiling point") == "250.4" and tab.value("Latent heat") == "1713.5"
+  expect tab.is_visible("Water in moved with the boiling point, to 250.4 °C.")
+  expect tab.value("Pressure") == "bar_40"
+  enter(tab, "Latent heat", "1700")
+  expect tab.value("Pressure") == ""
+}

@@ -1,6 +1,8 @@
 // The commands that act on the whole design, and their keys.
 import icons { Icon }
+import widgets/menus
 import widgets/shortcuts
+import ./examples { Example }
 import ./workbench
 
 type Shortcut = undo | redo
@@ -23,6 +25,14 @@ pub fn press(event: KeyEvent) {
 
 pub view Toolbar() {
   <div class="toolbar">
+    <menus.Menu class="ghost">
+      view label() { "Examples" <Icon name={icons.chevron_down}/> }
+      for example in Example.all {
+        <menus.MenuItem on.click={workbench.change_to(example.design)}>
+          {example.title}
+        </menus.MenuItem>
+      }
+    </menus.Menu>
     <button
       class="ghost icon"
       aria-label="Undo"
