@@ -1,4 +1,5 @@
 // Everything that the engineer chooses. The numbers are decimals, so that no rule has to round.
+import fields { Fields }
 import json { Json }
 
 pub type Tenths = Decimal(1)
@@ -36,6 +37,7 @@ pub data Design {
 } where salt_out < salt_in and water_in <= boiling_point <= steam_out
 
 pub Design is Json
+pub Design is Fields
 
 // The water's two ends move with the boiling point if it would pass them.
 pub fn Design.boiling_at(self, boiling_point: Celsius) -> Design {

@@ -3,6 +3,7 @@ import icons { Icon }
 import widgets/menus
 import widgets/shortcuts
 import ./examples { Example }
+import ./link
 import ./workbench
 
 type Shortcut = undo | redo
@@ -33,6 +34,7 @@ pub view Toolbar() {
         </menus.MenuItem>
       }
     </menus.Menu>
+    <button class="ghost" on.click={link.copy_link()}><Icon name={icons.link}/>"Copy link"</button>
     <button
       class="ghost icon"
       aria-label="Undo"

@@ -1,0 +1,38 @@
+import test_tabs { open_tab }
+import ./steps { enter, figures, open_plain }
+
+with test_tabs
+
+fn copied_query() -> Text {
+  tab = open_plain()
+  tab.click("Copy link")
+  address = tab.copied() else panic("nothing was copied")
+  expect address.starts_with("http")
+  address.cut('?').1 else panic("the link has no query")
+}
+
+test "a link opens the same design in another browser, and only once" {
+  friend = open_tab("/?{copied_query()}", browser: "friend")
+  expect figures(friend) == ["500.0 kg/s", "5.0 h", "50.0 K", "200.0 MW"]
+  enter(friend, "Steam flow", "50")
+  friend.reload()
+  expect friend.value("Steam flow") == "50.0"
+}
+
+test "Undo brings back the design that a link replaced" {
+  query = copied_query()
+  friend = open_tab("/", browser: "friend")
+  enter(friend, "Salt in", "580")
+  friend.visit("/?{query}")
+  expect friend.value("Salt in") == "550.0"
+  friend.click("Undo")
+  expect friend.value("Salt in") == "580.0"
+}
+
+test "a link that's cut short or out of order is refused" {
+  query = copied_query()
+  damaged = if each(true, false) { query.replace("550.0", "100.0") } else { "salt_in=550.0&salt_o" }
+  friend = open_tab("/?{damaged}", browser: "friend")
+  expect friend.is_visible("That link doesn't hold a whole design, so nothing has changed.")
+  expect friend.value("Salt in") == "565.0"
+}
