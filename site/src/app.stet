@@ -1,6 +1,7 @@
 import widgets/toasts
 import ./chart { Chart }
 import ./close_up { CloseUp }
+import ./comparison { Comparison }
 import ./inputs { Inputs }
 import ./plant { Plant }
 import ./results { Results }
@@ -28,6 +29,7 @@ view Page() {
         <Inputs/>
       </div>
       <Plant design={workbench.design}/>
+      <Comparison design={workbench.design}/>
     </main>
     <toasts.ToastList/>
   </div>

@@ -1,0 +1,55 @@
+import test_tabs { BrowserTab, css, open_tab }
+import ./steps { enter, open_plain }
+
+with test_tabs
+
+fn open_with_two_kept() -> BrowserTab {
+  tab = open_plain()
+  tab.click("Keep this design")
+  tab.click("Use the least flow")
+  tab.click("Keep this design")
+  tab
+}
+
+fn flows(tab: BrowserTab) -> List<Text> { tab.texts(css("tbody tr > :nth-child(4)")) }
+
+test "two designs are compared, and the first is opened again after a reload" {
+  tab = open_with_two_kept()
+  expect tab.is_disabled("This design is kept")
+  tab.reload()
+  cells = tab.texts(css("tbody tr > :not(:last-child)"))
+  expect cells[..6]
+    == ["1. Salt 550.0 → 300.0, water 200.0 → 460.0 °C", "50.0", "200.0", "500.0", "5.0", "1.95"]
+
+  // The gaps are 50, 10, 190 and 90 K, so the size is 40 / 24.85 + 120 / 61.13 + 40 / 133.83.
+  expect cells[7..] == ["10.0", "200.0", "416.7", "6.0", "3.87"]
+  tab.click("Open design 1")
+  expect tab.value("Salt out") == "300.0"
+}
+
+test "a rejected design can't be kept, even by editing what's saved" {
+  tab = open_with_two_kept()
+  enter(tab, "Salt out", "249.9")
+  expect tab.is_disabled("A rejected design can't be kept")
+  text = tab.stored(:local, "shortlist") else panic("nothing was saved")
+  tab.store(:local, "shortlist", text.replace("250.0", "100.0"))
+  tab.reload()
+  expect flows(tab).is_empty() and tab.is_visible("Compare designs")
+}
+
+test "a double click removes just one design, which can be put back" {
+  tab = open_with_two_kept()
+  tab.double_click("Remove design 1")
+  expect flows(tab) == ["416.7"]
+  tab.click("Put it back")
+  expect flows(tab) == ["416.7", "500.0"]
+}
+
+test "two tabs share one list" {
+  first = open_with_two_kept()
+  second = open_tab("/")
+  enter(second, "Salt out", "350")
+  first.click("Remove design 1")
+  second.click("Keep this design")
+  expect flows(first) == ["416.7", "625.0"] and flows(second) == flows(first)
+}
