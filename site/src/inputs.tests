@@ -1,7 +1,17 @@
-import test_tabs { role }
+import test_tabs { open_tab, role }
+import ./samples { plain }
 import ./steps { enter, figures, open_plain }
 
 with test_tabs
+
+test "a whole design can be typed in" {
+  tab = open_tab("/")
+  for setting in Setting.all {
+    enter(tab, setting.label, setting.format(setting.value_in(plain)))
+  }
+
+  expect figures(tab) == ["500.0 kg/s", "5.0 h", "50.0 K", "200.0 MW"]
+}
 
 test "a refused entry stays to be corrected, and changes nothing" {
   tab = open_plain()

@@ -1,20 +1,17 @@
 // What the page tests have in common.
+import json
 import test_tabs { BrowserTab, css, open_tab }
 import ./samples { plain }
-import ./setting { Setting }
 
 pub fn enter(tab: BrowserTab, label: Str, text: Str) {
   tab.type(label, text)
   tab.press("enter")
 }
 
-// Opens the page, and types in the design that samples.tests works out by hand.
+// Opens the page on the design that samples.tests works out by hand.
 pub fn open_plain() -> BrowserTab {
   tab = open_tab("/")
-  for setting in Setting.all {
-    enter(tab, setting.label, setting.format(setting.value_in(plain)))
-  }
-
+  tab.store(:local, "design", json.encode(plain))
   tab
 }
 

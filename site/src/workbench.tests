@@ -17,8 +17,9 @@ test "a whole drag is one step to undo and redo, and a click is none" {
 
 test "the design outlasts a reload" {
   tab = open_plain()
+  enter(tab, "Steam flow", "50")
   tab.reload()
-  expect figures(tab) == ["500.0 kg/s", "5.0 h", "50.0 K", "200.0 MW"]
+  expect figures(tab) == ["250.0 kg/s", "10.0 h", "50.0 K", "100.0 MW"]
 }
 
 test "a saved design that's out of order is set aside" {
@@ -38,6 +39,8 @@ test "the page still works when it can't save" {
 
 test "neither a drag nor Undo erases what another tab does meanwhile" {
   first = open_plain()
+  enter(first, "Salt minimum", "230")
+  expect first.is_enabled("Undo")
   second = open_tab("/")
   pull(first, 0.0, 300.0, 350.0)
   enter(second, "Steam flow", "50")
