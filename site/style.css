@@ -7,7 +7,7 @@
   --sand: light-dark(#f7efe2, #17141b);
   --paper: light-dark(#fffdf8, #221e27);
   --rule: light-dark(#e4d8c4, #3a3441);
-  --secondary: light-dark(#eddfc8, #322c39);
+  --secondary: light-dark(#f0e3cd, #322c39);
   --salt: light-dark(#b95800, #ffa94d);
   --salt-line: light-dark(#e07410, #ffa94d);
   --water: light-dark(#2748c4, #8fa9ff);

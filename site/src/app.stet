@@ -7,6 +7,7 @@ import ./plant { Plant }
 import ./results { Results }
 import ./toolbar { Toolbar }
 import ./workbench
+import ./working { Working }
 
 view Page() {
   <div class="page" on.keydown={toolbar.press(event)}>
@@ -30,6 +31,7 @@ view Page() {
       </div>
       <Plant design={workbench.design}/>
       <Comparison design={workbench.design}/>
+      <Working design={workbench.design}/>
     </main>
     <toasts.ToastList/>
   </div>

@@ -1,4 +1,4 @@
-import test_tabs { open_tab }
+import test_tabs { css, open_tab }
 import ./steps { enter, figures, open_plain, verdict }
 
 with test_tabs
@@ -52,4 +52,16 @@ test "when no flow is enough, following the advice helps" {
   expect tab.is_visible("at the hot end") and tab.is_disabled("Use the least flow")
   enter(tab, "Salt in", "470")
   expect tab.is_visible("Design accepted")
+}
+
+test "the working shows the same heat on both sides" {
+  tab = open_plain()
+  expect tab.texts(css(".working dt, .working dd")) == [
+    "The water gains 200.0 MW",
+    "100.0 kg/s × (4.000 × 100.0 + 1200.0 + 2.500 × 160.0) kJ/kg",
+    "The salt loses 200.0 MW",
+    "500.0 kg/s × (1.600 × 250.0) kJ/kg",
+    "The hot tank lasts 5.0 h",
+    "9,000 t ÷ 500.0 kg/s, rounded down",
+  ]
 }
