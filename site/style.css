@@ -7,7 +7,6 @@
   --sand: light-dark(#f7efe2, #17141b);
   --paper: light-dark(#fffdf8, #221e27);
   --rule: light-dark(#e4d8c4, #3a3441);
-  --secondary: light-dark(#f0e3cd, #322c39);
   --salt: light-dark(#b95800, #ffa94d);
   --salt-line: light-dark(#e07410, #ffa94d);
   --water: light-dark(#2748c4, #8fa9ff);
@@ -26,7 +25,7 @@ p, dl, dd, ul { margin: 0; }
 .tone-plain { --tone: var(--foreground); }
 
 .page { max-width: 96rem; margin: 0 auto; padding: 1rem 1.5rem 3rem; }
-.panel { min-width: 0; padding: 1rem; border: 1px solid var(--rule); border-radius: 0.9rem; background: var(--paper); }
+.panel { --background: var(--paper); min-width: 0; padding: 1rem; border: 1px solid var(--rule); border-radius: 0.9rem; background: var(--paper); }
 
 .masthead { display: flex; flex-wrap: wrap; gap: 0.6rem 2rem; align-items: center; justify-content: space-between; margin-bottom: 1rem; }
 .masthead h1 { font-size: 2rem; line-height: 1.1; }
@@ -42,6 +41,7 @@ h2 { font: 600 1.3rem/1.3 var(--font-heading); }
 
 .chapter { margin-top: 2rem; }
 .chapter > header { display: flex; flex-wrap: wrap; gap: 0.6rem 2rem; align-items: end; justify-content: space-between; margin-bottom: 0.75rem; }
+.chapter > header button { border: 1px solid var(--rule); background: var(--paper); }
 
 @media (max-width: 75rem) {
   .bench { grid-template: "chart results" "inputs inputs" / minmax(0, 1fr) 19.5rem; }

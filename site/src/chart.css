@@ -11,7 +11,7 @@
 .key-band::before { border-top: 10px solid var(--water); opacity: 0.2; }
 .key-least::before { border-top: 2px dashed var(--salt-line); }
 
-.plot { position: relative; flex: 1; min-height: 25rem; margin: 1.5rem var(--right) 0 var(--left); user-select: none; }
+.plot { position: relative; flex: 1; min-height: 27rem; margin: 1.5rem var(--right) 0 var(--left); user-select: none; }
 .plot > div, .plot > svg { position: absolute; }
 .plot > svg { width: 100%; height: 100%; overflow: visible; }
 
@@ -60,7 +60,7 @@
 .shares strong { font: 600 1.35rem/1.1 var(--font-heading); }
 
 @media (max-width: 34rem) {
-  .chart { --left: 4rem; --right: 1.5rem; padding-inline: 0.6rem; }
+  .chart { --left: 4.2rem; padding-inline: 0.6rem; }
   .shares { margin-inline: 0; }
   .shares span { display: block; }
 }

@@ -13,9 +13,9 @@ import ./wording
 pub view Chart(design: Design, axis: Axis) {
   <section class="chart panel" aria-label="Temperature against heat transferred">
     <p class="hint">
-      "Drag any ring. Pull "
+      "Drag any ring. The lower you pull "
       <strong>"Salt out"</strong>
-      " down until the line rests on the blue band."
+      ", the less salt has to flow."
     </p>
     <Legend/>
     <div class="plot">

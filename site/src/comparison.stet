@@ -16,6 +16,7 @@ live kept = storage.slot("shortlist", Shortlist())
 
 data Row {
   number: Int,
+  summary: Text,
   pinch: Tenths,
   heat: Tenths,
   flow: Tenths,
@@ -27,8 +28,11 @@ data Row {
 Row is Fields
 
 fn row_for(number: Int, design: Design) -> Row {
+  salt = "{design.salt_in} → {design.salt_out}"
+  water = "{design.water_in} → {design.steam_out}"
   Row {
     number,
+    summary: "{number}. Salt {salt}, water {water} °C",
     pinch: pinch(design),
     heat: duty(design).rounded(),
     flow: salt_flow(design).rounded(),
@@ -39,7 +43,7 @@ fn row_for(number: Int, design: Design) -> Row {
 }
 
 const columns = [
-  column("number", "Design"),
+  column("summary", "Design", width: 360),
   column("pinch", "Pinch (K)", numeric: true),
   column("heat", "Heat (MW)", numeric: true),
   column("flow", "Salt flow (kg/s)", numeric: true),
@@ -86,9 +90,8 @@ pub view Comparison(design: Design) {
         <data_table.Table table={@table} label="Kept designs">
           view cell(row, field) {
             match field {
-              "number" => <Summary row={row}/>
               "size" => "{row.size.to_fixed(2)}"
-              "pinch" | "heat" | "flow" | "hours" => "{@table.cell_text(row, field)}"
+              "summary" | "pinch" | "heat" | "flow" | "hours" => "{@table.cell_text(row, field)}"
               else => <Actions row={row}/>
             }
           }
@@ -96,12 +99,6 @@ pub view Comparison(design: Design) {
       }
     </div>
   </section>
-}
-
-view Summary(row: Row) {
-  design = row.design
-
-  "{row.number}. Salt {design.salt_in} → {design.salt_out}, water {design.water_in} → {design.steam_out} °C"
 }
 
 view Actions(row: Row) {

@@ -1,5 +1,8 @@
 #handles, svg { position: absolute; width: 100%; height: 100%; overflow: visible; }
-polyline { fill: none; stroke: transparent; stroke-width: 18; vector-effect: non-scaling-stroke; cursor: ns-resize; }
+
+/* A finger on the line drags it, and a finger anywhere else on the graph scrolls the page. */
+svg { pointer-events: none; touch-action: none; }
+polyline { pointer-events: stroke; fill: none; stroke: transparent; stroke-width: 18; vector-effect: non-scaling-stroke; cursor: ns-resize; }
 
 .handle {
   position: absolute;

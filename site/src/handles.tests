@@ -72,3 +72,12 @@ test "the keys move a handle by a degree, a tenth or ten" {
   tab.press("pagedown")
   expect tab.attribute("Salt out handle", "aria-valuetext") == "289.1 °C"
 }
+
+test "a finger can drag the salt's line" {
+  tab = open_plain()
+  (x, y) = pixel_at(tab, 0.5, 425.0)
+  tab.finger_down(css("#handles"), x, y)
+  tab.finger_move(css("#handles"), x, pixel_at(tab, 0.5, 465.0).1)
+  tab.finger_up()
+  expect tab.value("Salt out") == "340.0"
+}

@@ -17,7 +17,7 @@ h2 { padding-bottom: 0.15rem; border-bottom: 1px solid var(--rule); color: var(-
   font-weight: 400;
 }
 .field > * { grid-area: auto; }
-input, select { width: 100%; min-width: 0; min-height: 1.9rem; height: auto; padding: 0 0.45rem; background: var(--paper); }
+input, select { width: 100%; min-width: 0; min-height: 1.9rem; height: auto; padding: 0 0.45rem; background-color: var(--paper); }
 input { text-align: right; }
 .field > select { grid-column: span 2; align-items: center; }
 .unit { color: var(--muted-foreground); font-size: 0.75rem; }

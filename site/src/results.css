@@ -15,6 +15,7 @@
 dt, .note { color: var(--muted-foreground); font-size: 0.78rem; }
 dt { font-weight: 600; }
 .value { font: 600 1.55rem/1.2 var(--font-heading); overflow-wrap: anywhere; }
+.void .value { color: var(--muted-foreground); font-style: italic; font-weight: 400; }
 
 .advice { display: grid; gap: 0.4rem; align-content: start; }
 .advice p { min-height: 2lh; font-size: 0.85rem; }

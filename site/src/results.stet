@@ -9,13 +9,17 @@ import ./workbench
 
 pub view Results(design: Design) {
   <Verdict design={design}/>
-  <dl class="figures">
+  <dl class="figures" class.void={not is_accepted(design)}>
     <Figure
       name="Salt flow"
       value={wording.flow(design)}
       note="cooled by {design.salt_in - design.salt_out} K"
     />
-    <Figure name="Hot tank lasts" value={wording.hours(design)} note="with no sun"/>
+    <Figure
+      name="Hot tank lasts"
+      value={wording.hours(design)}
+      note={if is_accepted(design) { "with no sun" } else { "if it could run" }}
+    />
     <Figure name="Pinch" value="{pinch(design)} K" note={wording.place(pinch_corner(design))}/>
     <Figure name="Heat" value="{duty(design).rounded()} MW" note="from salt to water"/>
   </dl>
