@@ -59,6 +59,9 @@ pub fn water_at(design: Design, corner: Corner) -> Celsius {
 
 // In °C. The salt's temperature is a straight line against the heat transferred.
 pub fn salt_at(design: Design, corner: Corner) -> Ratio {
+  claim if corner == :cold_end { 10 * result.top == design.salt_out.units * result.bottom }
+  claim if corner == :hot_end { 10 * result.top == design.salt_in.units * result.bottom }
+
   rise = (design.salt_in.units - design.salt_out.units) * heat_up_to(design, corner)
   Ratio { top: design.salt_out.units * total_heat(design) + rise, bottom: 10 * total_heat(design) }
 }
