@@ -49,10 +49,4 @@ pub proof fn nowhere_is_closer(design: Design, exchanger: Exchanger, part: Int, 
   spec first = gap_at(design, exchanger.inlet).top
   spec last = gap_at(design, exchanger.outlet).top
   prove salt - water == first * (whole - part) + last * part
-  mean_is_no_less(first, last, gap_at(design, pinch_corner(design)).top, part, whole)
-}
-
-proof fn mean_is_no_less(first: Int, last: Int, least: Int, part: Int, whole: Int) {
-  require least <= first and least <= last and 0 <= part <= whole
-  claim first * (whole - part) + last * part >= least * whole
 }
