@@ -53,5 +53,6 @@ pub view Plant(design: Design) {
         <Pipework design={design} minute={@minute}/>
       </svg>
     </div>
+    <p class="muted narrow-only">"Scroll the picture sideways to reach the hot tank."</p>
   </section>
 }
