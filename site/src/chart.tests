@@ -52,3 +52,9 @@ test "the close-up follows the pinch" {
   expect tab.texts(css(".close-up span")) == ["Salt 550.0 °C", "Water 545.0 °C"]
   expect tab.attribute(css(".close-up svg"), "viewBox") == "94 0 12 100"
 }
+
+test "each exchanger's length of the heat axis is its share" {
+  tab = open_plain()
+  widths = Exchanger.all.filter_map(it => tab.attribute(css(".bar .tone-{it.name}"), "style"))
+  expect widths == ["width: 20%;", "width: 60%;", "width: 20%;"]
+}

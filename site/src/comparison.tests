@@ -1,4 +1,4 @@
-import test_tabs { BrowserTab, css, open_tab }
+import test_tabs { BrowserTab, css, open_tab, wait }
 import ./steps { enter, open_plain }
 
 with test_tabs
@@ -39,10 +39,17 @@ test "a rejected design can't be kept, even by editing what's saved" {
 
 test "a double click removes just one design, which can be put back" {
   tab = open_with_two_kept()
+
+  // In a shorter window the page would scroll, and the second click would miss.
+  tab.resize(1280, 2200)
   tab.double_click("Remove design 1")
   expect flows(tab) == ["416.7"]
   tab.click("Put it back")
   expect flows(tab) == ["416.7", "500.0"]
+  tab.click("Remove design 1")
+  wait(1s)
+  tab.click("Remove design 1")
+  expect flows(tab).is_empty()
 }
 
 test "two tabs share one list" {

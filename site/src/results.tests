@@ -65,3 +65,9 @@ test "the working shows the same heat on both sides" {
     "9,000 t ÷ 500.0 kg/s, rounded down",
   ]
 }
+
+test "the hours are never rounded up" {
+  tab = open_plain()
+  enter(tab, "Hot tank holds", "8999")
+  expect figures(tab)[1] == "4.9 h"
+}
