@@ -99,3 +99,37 @@ pub proof fn heat_is_conserved(design: Design, from: Corner, to: Corner) {
   claim 100 * flow.top * design.salt_capacity.units * fall
     == design.steam_flow.units * gained * flow.bottom * salt_at(design, to).bottom
 }
+
+// The page gives `duty` both as what the water gains and as what the salt loses. Here each side is
+// worked out from the entered numbers, as the page's working writes it.
+pub proof fn duty_is_gained_and_lost(design: Design) {
+  // A capacity is counted in thousandths and a temperature in tenths, and a megawatt is 1,000 kJ/s.
+  spec per_megawatt = 1000 * 10 * 1000
+  spec heat = duty(design)
+
+  spec warming = design.water_capacity.units * (design.boiling_point.units - design.water_in.units)
+  spec boiling = 1000 * design.latent_heat.units
+  spec superheating =
+    design.steam_capacity.units * (design.steam_out.units - design.boiling_point.units)
+  claim 10 * per_megawatt * heat.top
+    == design.steam_flow.units * (warming + boiling + superheating) * heat.bottom
+
+  spec flow = salt_flow(design)
+  spec cooling = design.salt_capacity.units * (design.salt_in.units - design.salt_out.units)
+  claim per_megawatt * heat.top * flow.bottom == flow.top * cooling * heat.bottom
+}
+
+// The water's curve runs from one entered end to the other, and each exchanger's stretch of it
+// accounts for just that exchanger's heat. The balance and the pinch both take this for granted.
+pub proof fn water_follows_its_heat(design: Design, exchanger: Exchanger) {
+  spec gained = heat_up_to(design, exchanger.outlet) - heat_up_to(design, exchanger.inlet)
+  spec rise = water_at(design, exchanger.outlet).units - water_at(design, exchanger.inlet).units
+  claim water_at(design, :cold_end) == design.water_in
+    and water_at(design, :hot_end) == design.steam_out
+  claim gained == heat_in(design, exchanger)
+  claim match exchanger {
+    :preheater => gained == design.water_capacity.units * rise
+    :boiler => rise == 0 and water_at(design, exchanger.inlet) == design.boiling_point
+    :superheater => gained == design.steam_capacity.units * rise
+  }
+}

@@ -10,6 +10,11 @@ pub fn gap_at(design: Design, corner: Corner) -> Ratio {
   // A design's gaps have the same bottom, so they can be compared by their tops.
   claim result.bottom == 10 * total_heat(design)
 
+  // The gap and the water's temperature add up to the salt's.
+  claim result.bottom == salt_at(design, corner).bottom
+    and 10 * result.top + water_at(design, corner).units * result.bottom
+      == 10 * salt_at(design, corner).top
+
   salt = salt_at(design, corner)
   Ratio { top: salt.top - water_at(design, corner).units * total_heat(design), bottom: salt.bottom }
 }
@@ -28,7 +33,12 @@ fn narrower(design: Design, first: Corner, second: Corner) -> Corner {
 }
 
 // The pinch as it's shown. It's rounded down, so that a pinch of 9.96 K never reads as 10.0 K.
-pub fn pinch(design: Design) -> Tenths { gap_at(design, pinch_corner(design)).rounded_down() }
+pub fn pinch(design: Design) -> Tenths {
+  spec exact = gap_at(design, pinch_corner(design))
+  claim result.units * exact.bottom <= 10 * exact.top < (result.units + 1) * exact.bottom
+
+  gap_at(design, pinch_corner(design)).rounded_down()
+}
 
 // It's enough to look at the corners. At a place that's `part / whole` of the way through any
 // exchanger, the curves are no closer than at the pinch. Each temperature here is multiplied by
