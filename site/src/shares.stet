@@ -14,7 +14,34 @@ pub fn percent(design: Design, exchanger: Exchanger) -> Tenths {
 }
 
 pub fn megawatts(design: Design, exchanger: Exchanger) -> Tenths {
-  share_of(duty(design).rounded(), design, exchanger)
+  // It's less than 0.15 MW from the steam's flow × the heat that it gains there. Rounding the total
+  // costs up to 0.05, and splitting it costs less than 0.1. Both sides are in hundredths of a watt.
+  spec exact = design.steam_flow.units * heat_in(design, exchanger)
+  claim -15_000_000 < 10_000_000 * result.units - exact < 15_000_000
+
+  // No exchanger seems to cool the water, and an idle one isn't handed a leftover tenth.
+  claim result >= 0 and (result == 0 or heat_in(design, exchanger) > 0)
+
+  whole = duty(design).rounded()
+  share = share_of(whole, design, exchanger)
+  proof errors_add_up(
+    share.units,
+    whole.units,
+    design.steam_flow.units,
+    heat_in(design, exchanger),
+    total_heat(design),
+  )
+  share
+}
+
+proof fn errors_add_up(share: Int, whole: Int, flow: Int, heat: Int, total: Int) {
+  require 0 <= heat <= total
+  require -5_000_000 <= 10_000_000 * whole - flow * total <= 5_000_000
+  require -total < share * total - whole * heat < total
+  claim -15_000_000 < 10_000_000 * share - flow * heat < 15_000_000
+
+  prove -5_000_000 * total <= (10_000_000 * whole - flow * total) * heat <= 5_000_000 * total
+  prove -15_000_000 * total < (10_000_000 * share - flow * heat) * total < 15_000_000 * total
 }
 
 fn share_of(whole: Tenths, design: Design, exchanger: Exchanger) -> Tenths {
