@@ -41,6 +41,11 @@ pub Design is Fields
 
 // The water's two ends move with the boiling point if it would pass them.
 pub fn Design.boiling_at(self, boiling_point: Celsius) -> Design {
+  claim result.water_in == if boiling_point < @water_in { boiling_point } else { @water_in }
+  claim result.steam_out == if boiling_point > @steam_out { boiling_point } else { @steam_out }
+  claim result
+    == Design { ..self, boiling_point, water_in: result.water_in, steam_out: result.steam_out }
+
   Design {
     ..self,
     boiling_point,

@@ -1,6 +1,7 @@
 // What a drag on the graph does to a design.
 import ./axis { Axis }
 import ./design { Design, Tenths }
+import ./heat { salt_flow }
 import ./least_flow { with_least_flow }
 import ./setting { Setting }
 
@@ -19,6 +20,17 @@ pub fn Drag.move_to(edit self, y: F64, height: F64) {
 }
 
 pub fn Drag.design(self) -> Design {
+  // A ring changes only its own temperature, and the salt's line moves its two ends together.
+  claim match @grip {
+    :end(:salt_in) => result == Design { ..@start, salt_in: result.salt_in }
+    :end(:salt_out) => result == Design { ..@start, salt_out: result.salt_out }
+    :end(:water_in) => result == Design { ..@start, water_in: result.water_in }
+    :end(:steam_out) => result == Design { ..@start, steam_out: result.steam_out }
+    :end(_) => true  // No other setting has a ring.
+    :salt_line => result == Design { ..@start, salt_in: result.salt_in, salt_out: result.salt_out }
+      and salt_flow(result) == salt_flow(@start)
+  }
+
   span = Axis.around(@start).span()
   degrees = (@rise * span).round().to_int_clamped(-1000, 1000)
   if degrees == 0 { return @start }
@@ -34,6 +46,12 @@ pub fn Drag.axis(self) -> Axis { Axis.around(@start).stretched_for(@design()) }
 
 // A pointer isn't fine enough for tenths, so the end lands on a whole degree.
 fn move_end(design: Design, setting: Setting, degrees: Int) -> Design {
+  // It's within half a degree of where it was pulled to, unless a limit stops it on the way.
+  spec landed = setting.value_in(result)
+  spec pulled_to = setting.value_in(design) + 10 * degrees
+  claim landed <= pulled_to + 5 or landed == setting.limits_in(design).0
+  claim landed >= pulled_to - 5 or landed == setting.limits_in(design).1
+
   nearest_degree = (setting.value_in(design) + 5) / 10
   setting.set_in(design, 10 * (nearest_degree + degrees))
 }

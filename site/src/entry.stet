@@ -5,6 +5,14 @@ import ./setting { Setting }
 pub data Refusal { reason: Text }
 
 pub fn enter(design: Design, setting: Setting, typed: Str) -> Design fails Refusal {
+  spec number = read_number(typed, setting.places)
+  spec limits = setting.limits_in(design)
+  claim succeeds == (number is some(wanted) and limits.0 <= wanted <= limits.1)
+  claim if succeeds {
+    number == setting.value_in(result)
+      and result == setting.set_in(design, setting.value_in(result))
+  }
+
   value = read_number(typed, setting.places) else fail Refusal { reason: asked_for(setting.places) }
   if value < setting.lowest or value > setting.highest {
     range = "{setting.format(setting.lowest)} to {setting.with_unit(setting.highest)}"

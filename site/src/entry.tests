@@ -16,6 +16,40 @@ test "a comma between thousands is refused, and not misread" {
   expect refusal(:latent_heat, "1,200") == "Enter a number, to at most one decimal place."
 }
 
+test "one decimal place too many is refused, and not rounded" {
+  expect refusal(:hot_tank, "9000.5") == "Enter a whole number, with no commas."
+  expect refusal(:salt_in, "550.05") == "Enter a number, to at most one decimal place."
+  expect refusal(:salt_capacity, each("1.5205", "1.5200"))
+    == "Enter a number, to at most three decimal places."
+}
+
+test "each field takes both ends of its range, and gives that range in a refusal" {
+  (setting, lowest, highest, unit) = each(
+    (Setting.salt_capacity, "0.100", "30.000", "kJ/kg·K"),
+    (Setting.water_capacity, "0.100", "30.000", "kJ/kg·K"),
+    (Setting.steam_capacity, "0.100", "30.000", "kJ/kg·K"),
+    (Setting.salt_minimum, "0.0", "900.0", "°C"),
+    (Setting.boiling_point, "0.0", "900.0", "°C"),
+    (Setting.hot_tank, "0", "500000", "t"),
+    (Setting.latent_heat, "1.0", "3000.0", "kJ/kg"),
+    (Setting.steam_flow, "0.1", "2000.0", "kg/s"),
+    (Setting.minimum_pinch, "0.1", "200.0", "K"),
+  )
+  expect refusal(setting, lowest) == "taken" and refusal(setting, highest) == "taken"
+  expect refusal(setting, "-1") == "Enter {lowest} to {highest} {unit}."
+}
+
+test "each end temperature can go as far as the one that limits it" {
+  (setting, lowest, highest) = each(
+    (Setting.salt_in, "300.1", "900"),
+    (Setting.salt_out, "0", "549.9"),
+    (Setting.water_in, "0", "300"),
+    (Setting.steam_out, "300", "900"),
+  )
+  expect refusal(setting, lowest) == "taken" and refusal(setting, highest) == "taken"
+  expect refusal(setting, "900.1") == "Enter 0.0 to 900.0 °C."
+}
+
 test "what isn't a number is refused" {
   typed = each("", " ", ".", "-", "hot", "1e3", "1E-2", "5 5", "99999999999999999999")
   expect refusal(:salt_minimum, typed) == "Enter a number, to at most one decimal place."

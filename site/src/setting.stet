@@ -60,6 +60,8 @@ pub fn Setting.set_in(self, design: Design, wanted: Int) -> Design {
       or (self == :boiling_point and other is :water_in | :steam_out)
   }
 
+  claim if self == :boiling_point { result == design.boiling_at(result.boiling_point) }
+
   (lowest, highest) = @limits_in(design)
   value = wanted.clamp(lowest, highest)
   match self {

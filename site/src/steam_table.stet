@@ -20,5 +20,10 @@ pub fn pressure_of(design: Design) -> Pressure? {
 }
 
 pub fn Pressure.set_in(self, design: Design) -> Design {
+  claim pressure_of(result) == self
+
+  // Apart from the latent heat, it's as if only the boiling point had been entered.
+  claim Design { ..result, latent_heat: design.latent_heat } == design.boiling_at(@boiling_point)
+
   Design { ..design.boiling_at(@boiling_point), latent_heat: @latent_heat }
 }
