@@ -18,7 +18,19 @@ pub fn Shortlist.can_add(self, design: Design) -> Bool {
 pub fn Shortlist.add(edit self, design: Design) {
   claim if is_accepted(design) { @designs.has(design) }
 
+  // A new design goes last, none is kept twice, and the others stay as they were.
+  spec is_new = is_accepted(design) and not old @designs.has(design)
+  claim if is_new { @designs == old @designs + [design] } else { @designs == old @designs }
+
   if @can_add(design) { @designs.push(design) }
 }
 
-pub fn Shortlist.remove(edit self, design: Design) { @designs.retain(other => other != design) }
+pub fn Shortlist.remove(edit self, design: Design) {
+  claim @designs == (old @designs).filter(other => other != design)
+
+  // That design goes, and no other is lost with it.
+  claim not @designs.has(design)
+  claim every other in old @designs { other == design or @designs.has(other) }
+
+  @designs.retain(other => other != design)
+}
