@@ -12,6 +12,15 @@ pub table Pressure | bar: Int | boiling_point: Celsius | latent_heat: LatentHeat
   bar_160          | 160      | 347.4                  | 931.1
 }
 
+// At a higher pressure, water boils at a higher temperature and takes less heat to do it.
+claim every low: Pressure {
+  every high: Pressure {
+    if low.bar < high.bar {
+      low.boiling_point < high.boiling_point and low.latent_heat > high.latent_heat
+    }
+  }
+}
+
 // It's none if the design's boiling data are the engineer's own.
 pub fn pressure_of(design: Design) -> Pressure? {
   Pressure.all.first_where(
