@@ -5,7 +5,7 @@ import storage
 import extra/data_table { column }
 import widgets/toasts
 import ./design { Design, Tenths }
-import ./heat { duty, salt_flow, tank_hours }
+import ./heat { duty, salt_flow, shown_hours }
 import ./pinch { pinch }
 import ./shortlist { Shortlist }
 import ./sizing { conductance }
@@ -36,7 +36,7 @@ fn row_for(number: Int, design: Design) -> Row {
     pinch: pinch(design),
     heat: duty(design).rounded(),
     flow: salt_flow(design).rounded(),
-    hours: tank_hours(design).rounded_down(),
+    hours: shown_hours(design),
     size: conductance(design) else panic("an accepted design's curves never touch"),
     design,
   }

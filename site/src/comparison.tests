@@ -1,5 +1,5 @@
-import test_tabs { BrowserTab, css, open_tab, wait }
-import ./steps { enter, open_plain }
+import test_tabs { BrowserTab, css, in_row, open_tab, wait }
+import ./steps { enter, open_plain, open_uneven }
 
 with test_tabs
 
@@ -59,4 +59,27 @@ test "two tabs share one list" {
   first.click("Remove design 1")
   second.click("Keep this design")
   expect flows(first) == ["416.7", "625.0"] and flows(second) == flows(first)
+}
+
+test "a kept design's hours and pinch are rounded down, as they are in the results" {
+  tab = open_uneven()
+  tab.click("Keep this design")
+
+  // The size is 50.507 / 69.550 + 147.329 / 101.170 + 56.927 / 122.069.
+  expect tab.texts(css("thead tr > :not(:last-child)"))
+    == ["Design", "Pinch (K)", "Heat (MW)", "Salt flow (kg/s)", "Tank lasts (h)", "Size, UA (MW/K)"]
+  expect tab.texts(css("tbody tr > :not(:last-child)"))
+    == ["1. Salt 546.4 → 302.3, water 203.1 → 472.5 °C", "46.4", "254.8", "688.0", "6.3", "2.65"]
+}
+
+test "flows sort as numbers, and a sorted row's buttons still act on its own design" {
+  tab = open_with_two_kept()
+  enter(tab, "Salt out", "450")
+  tab.click("Keep this design")
+  tab.click("Salt flow (kg/s)")
+  expect flows(tab) == ["416.7", "500.0", "1250.0"]
+  tab.click(in_row("416.7", "Open design 2"))
+  expect tab.value("Salt out") == "250.0"
+  tab.click(in_row("500.0", "Remove design 1"))
+  expect flows(tab) == ["416.7", "1250.0"]
 }

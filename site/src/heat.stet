@@ -2,7 +2,7 @@
 //
 // A "heat" here is for one kilogram, in tenths of a joule. That's what comes of multiplying the
 // units of a heat capacity by those of a temperature, so it's always a whole number.
-import ./design { Celsius, Design }
+import ./design { Celsius, Design, Tenths }
 import ./ratio { Ratio }
 
 must not panic
@@ -87,6 +87,14 @@ pub fn tank_hours(design: Design) -> Ratio {
   // A tonne lasts 5/18 of an hour at 1 kg/s.
   flow = salt_flow(design)
   Ratio { top: 5 * design.hot_tank * flow.bottom, bottom: 18 * flow.top }
+}
+
+// The hours as they're shown, which never promise time that the tank doesn't have.
+pub fn shown_hours(design: Design) -> Tenths {
+  spec exact = tank_hours(design)
+  claim result.units * exact.bottom <= 10 * exact.top < (result.units + 1) * exact.bottom
+
+  tank_hours(design).rounded_down()
 }
 
 // Between any two corners, and so in each exchanger and in all three, the salt's flow × capacity ×

@@ -1,6 +1,6 @@
-import test_tabs { open_tab, role }
+import test_tabs { css, open_tab, role }
 import ./samples { plain }
-import ./steps { enter, figures, open_plain }
+import ./steps { enter, figures, open_plain, open_uneven }
 
 with test_tabs
 
@@ -47,4 +47,36 @@ test "a pressure fills in the boiling data, and says if that moves an end" {
   expect tab.value("Pressure") == "bar_40"
   enter(tab, "Latent heat", "1700")
   expect tab.value("Pressure") == ""
+}
+
+// The labels are written out here, so that two can't be swapped in the table of settings.
+test "each field has its own number and unit" {
+  tab = open_uneven()
+  labels = tab.texts(css(".field:has(input) > :first-child"))
+  units = tab.texts(css(".field .unit"))
+  expect List.filled_by(labels.size, i => "{labels[i]} {tab.value(labels[i])} {units[i]}") == [
+    "Salt in 546.4 °C",
+    "Salt out 302.3 °C",
+    "Salt minimum 243.6 °C",
+    "Salt heat capacity 1.517 kJ/kg·K",
+    "Hot tank holds 15796 t",
+    "Water in 203.1 °C",
+    "Steam out 472.5 °C",
+    "Steam flow 106.0 kg/s",
+    "Water heat capacity 4.713 kJ/kg·K",
+    "Steam heat capacity 3.191 kJ/kg·K",
+    "Boiling point 304.2 °C",
+    "Latent heat 1389.9 kJ/kg",
+    "Minimum pinch 12.5 K",
+  ]
+}
+
+test "a typed boiling point says so only when it moves an end" {
+  tab = open_plain()
+  enter(tab, "Boiling point", "460")
+  expect tab.count(css(".toast")) == 0
+  enter(tab, "Boiling point", "460.1")
+  expect tab.count(css(".toast")) == 1
+    and tab.is_visible("Steam out moved with the boiling point, to 460.1 °C.")
+  expect tab.value("Steam out") == "460.1" and tab.value("Water in") == "200.0"
 }

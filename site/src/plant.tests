@@ -1,5 +1,5 @@
 import test_tabs { css, wait }
-import ./steps { enter, open_plain }
+import ./steps { enter, open_plain, open_uneven }
 
 with test_tabs
 
@@ -55,4 +55,33 @@ test "the least flow relights a town that had gone dark" {
   expect tab.count(css(".town.lit")) == 0
   tab.click("Use the least flow")
   expect tab.count(css(".town.lit")) == 1
+}
+
+test "the plant shows uneven figures as the rest of the page does" {
+  tab = open_uneven()
+  expect tab.texts(css(".readings .salt")) == ["302.3 °C", "350.6 °C", "491.8 °C", "546.4 °C"]
+  expect tab.texts(css(".readings .gap")) == ["Pinch 46.4 K"]
+    and tab.is_visible("Water, 106.0 kg/s →")
+  expect tab.texts(css(".vessel text")).join(" ")
+    == "Preheater 19.8% 50.5 MW Boiler 57.8% 147.4 MW Superheater 22.4% 56.9 MW"
+}
+
+test "a tank that runs dry between the hours keeps the town lit to the minute that's promised" {
+  tab = open_uneven()
+  expect tab.is_visible("From sunset at 19:00, the hot tank keeps the town lit until 01:22.")
+
+  // In 382 minutes, 687.993 kg/s carries off 15,768.8 t.
+  tab.type("Time of night", "382")
+  expect tab.texts(css("time")) == ["01:22"] and tab.count(css(".town.lit")) == 1
+  expect tab.texts(css(".tank text")) == ["Cold tank, 15,768 t", "Hot tank, 28 t"]
+  tab.type("Time of night", "383")
+  expect tab.texts(css("time")) == ["01:23"] and tab.count(css(".town.lit")) == 0
+  expect tab.texts(css(".tank text")) == ["Cold tank, 15,796 t", "Hot tank, 0 t"]
+}
+
+test "an empty tank leaves the town dark from sunset" {
+  tab = open_plain()
+  enter(tab, "Hot tank holds", "0")
+  expect tab.count(css(".town.lit, .running")) == 0
+  expect tab.attribute(css(".tank + .tank .level"), "height") == "0"
 }

@@ -1,5 +1,5 @@
 import test_tabs { css, open_tab }
-import ./steps { enter, figures, open_plain, verdict }
+import ./steps { enter, figures, open_plain, open_uneven, verdict }
 
 with test_tabs
 
@@ -70,4 +70,44 @@ test "the hours are never rounded up" {
   tab = open_plain()
   enter(tab, "Hot tank holds", "8999")
   expect figures(tab)[1] == "4.9 h"
+}
+
+test "uneven figures go to the nearest tenth, but the hours and the pinch go down" {
+  tab = open_uneven()
+  expect tab.texts(css(".figures dt")) == ["Salt flow", "Hot tank lasts", "Pinch", "Heat"]
+  expect figures(tab) == ["688.0 kg/s", "6.3 h", "46.4 K", "254.8 MW"]
+  expect tab.texts(css(".figures .note"))
+    == ["cooled by 244.1 K", "with no sun", "where boiling starts", "from salt to water"]
+  expect verdict(tab)
+    == ["Design accepted", "The pinch has 33.9 K to spare.", "The salt has 58.7 K to spare."]
+  expect tab.is_visible("The pinch allows as little as 586.4 kg/s, which would last 7.4 h.")
+  expect tab.texts(css(".working dt, .working dd")) == [
+    "The water gains 254.8 MW",
+    "106.0 kg/s × (4.713 × 101.1 + 1389.9 + 3.191 × 168.3) kJ/kg",
+    "The salt loses 254.8 MW",
+    "688.0 kg/s × (1.517 × 244.1) kJ/kg",
+    "The hot tank lasts 6.3 h",
+    "15,796 t ÷ 688.0 kg/s, rounded down",
+  ]
+}
+
+test "the figures are gray only while the design is rejected, for either reason" {
+  tab = open_uneven()
+  accepted = figures(tab)
+  expect tab.count(css(".void, .verdict.rejected")) == 0
+  if each(true, false) {
+    enter(tab, "Minimum pinch", "46.5")
+  } else {
+    enter(tab, "Salt minimum", "302.4")
+  }
+
+  expect tab.texts(css(".void .value")) == accepted and tab.count(css(".verdict.rejected")) == 1
+  expect tab.texts(css(".figures .note"))[1] == "if it could run"
+}
+
+test "curves that just touch aren't said to cross" {
+  tab = open_plain()
+  enter(tab, "Water in", "300")
+  expect verdict(tab) == ["Design rejected", "The pinch is 10.0 K too narrow."]
+  expect tab.is_visible("at the cold end")
 }

@@ -17,3 +17,29 @@ pub const plain = Design {
   steam_flow: 100,
   minimum_pinch: 10,
 }
+
+// A design in which no two numbers are alike, and rounding a figure the wrong way changes it. Its
+// shares, and their megawatts, wouldn't add up if each were rounded alone.
+//
+//   A kilogram of water gains  476.484 + 1,389.9 + 537.045 = 2,403.430 kJ
+//   which in percent is        19.825 + 57.830 + 22.345
+//   and in all is              50.507 + 147.329 + 56.927 = 254.764 MW
+//   The salt is at             302.3, 350.693, 491.856 and 546.4 °C
+//   which is hotter by         99.2, 46.493, 187.656 and 73.9 K
+//   Its flow                   687.993 kg/s lasts 6.378 h, or 382.66 minutes
+//   The least flow             586.379 kg/s lasts 7.483 h, and leaves at 260.0 °C
+pub const uneven = Design {
+  salt_in: 546.4,
+  salt_out: 302.3,
+  salt_capacity: 1.517,
+  salt_minimum: 243.6,
+  hot_tank: 15_796,
+  water_in: 203.1,
+  boiling_point: 304.2,
+  steam_out: 472.5,
+  water_capacity: 4.713,
+  latent_heat: 1389.9,
+  steam_capacity: 3.191,
+  steam_flow: 106,
+  minimum_pinch: 12.5,
+}

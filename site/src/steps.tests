@@ -1,19 +1,23 @@
 // What the page tests have in common.
 import json
 import test_tabs { BrowserTab, css, open_tab }
-import ./samples { plain }
+import ./design { Design }
+import ./samples { plain, uneven }
 
 pub fn enter(tab: BrowserTab, label: Str, text: Str) {
   tab.type(label, text)
   tab.press("enter")
 }
 
-// Opens the page on the design that samples.tests works out by hand.
-pub fn open_plain() -> BrowserTab {
+pub fn open_on(design: Design) -> BrowserTab {
   tab = open_tab("/")
-  tab.store(:local, "design", json.encode(plain))
+  tab.store(:local, "design", json.encode(design))
   tab
 }
+
+// These open the page on the designs that samples.tests works out by hand.
+pub fn open_plain() -> BrowserTab { open_on(plain) }
+pub fn open_uneven() -> BrowserTab { open_on(uneven) }
 
 pub fn figures(tab: BrowserTab) -> List<Text> { tab.texts(css(".figures .value")) }
 

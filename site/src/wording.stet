@@ -1,6 +1,6 @@
 // The words and figures that describe a design, which several parts of the page share.
 import ./design { Design, Tenths }
-import ./heat { Corner, salt_flow, tank_hours }
+import ./heat { Corner, salt_flow, shown_hours }
 import ./least_flow { with_least_flow }
 import ./pinch { gap_at, pinch, pinch_corner }
 import ./verdict { is_accepted, is_pinch_too_narrow, is_salt_too_cold }
@@ -14,8 +14,7 @@ pub table place(corner: Corner) -> Str {
 
 pub fn flow(design: Design) -> Text { "{salt_flow(design).rounded()} kg/s" }
 
-// This is rounded down, so that it never promises time that the tank doesn't have.
-pub fn hours(design: Design) -> Text { "{tank_hours(design).rounded_down()} h" }
+pub fn hours(design: Design) -> Text { "{shown_hours(design)} h" }
 
 // A sentence for each rule that the design breaks.
 pub fn faults(design: Design) -> List<Text> {
