@@ -1,5 +1,5 @@
 import test_tabs { BrowserTab, css }
-import ./steps { enter, open_plain }
+import ./steps { enter, open_plain, open_uneven }
 
 with test_tabs
 
@@ -57,4 +57,87 @@ test "each exchanger's length of the heat axis is its share" {
   tab = open_plain()
   widths = Exchanger.all.filter_map(it => tab.attribute(css(".bar .tone-{it.name}"), "style"))
   expect widths == ["width: 20%;", "width: 60%;", "width: 20%;"]
+}
+
+fn number_in(tab: BrowserTab, selector: Str, attribute: Str) -> F64 {
+  tab.attribute(css(selector), attribute)?.to_float() else panic("{attribute} isn't a number")
+}
+
+fn percent_in(tab: BrowserTab, target: Str, property: Str) -> F64 {
+  style = tab.attribute(target, "style") else panic("it has no style")
+  rest = style.cut_text("{property}: ").1 else panic("its style has no {property}")
+  rest.cut('%').0.to_float() else panic("{property} isn't in percent")
+}
+
+// The uneven design has the same axis as the plain one.
+fn celsius(y: F64) -> Text { (600.0 - 4.5 * y).to_fixed(1) }
+
+fn marker(tab: BrowserTab) -> List<Text> {
+  ["1", "2"].map(end => {
+    x = number_in(tab, ".plot .pinch", "x{end}")
+    "{x.to_fixed(1)}% {celsius(number_in(tab, ".plot .pinch", "y{end}"))}"
+  })
+}
+
+fn tag(tab: BrowserTab) -> Text {
+  target = css(".pinch-tag")
+  place = "{percent_in(tab, target, "left").to_fixed(1)}% {celsius(percent_in(tab, target, "top"))}"
+  "{tab.texts(target).join("")} at {place}"
+}
+
+test "the pinch's marker joins the two curves, wherever the pinch is" {
+  tab = open_uneven()
+  expect marker(tab) == ["19.8% 350.7", "19.8% 304.2"] and tag(tab) == "Pinch 46.4 K at 19.8% 304.2"
+  expect tab.name_of(css(".plot > svg")).ends_with("closest where boiling starts.")
+  enter(tab, "Steam out", "540.1")
+  expect marker(tab) == ["100.0% 546.4", "100.0% 540.1"]
+    and tag(tab) == "Pinch 6.3 K at 100.0% 546.4"
+  enter(tab, "Water heat capacity", "30")
+  enter(tab, "Salt out", "205.2")
+  expect marker(tab) == ["0.0% 205.2", "0.0% 203.1"] and tag(tab) == "Pinch 2.1 K at 0.0% 203.1"
+}
+
+test "the close-up holds the whole marker, with a label at each end" {
+  tab = open_uneven()
+  expect tab.texts(css(".close-up span")) == ["Salt 350.6 °C", "Water 304.2 °C"]
+  (salt, water) =
+    (number_in(tab, ".close-up .pinch", "y1"), number_in(tab, ".close-up .pinch", "y2"))
+  expect 0.0 < salt < 40.0 and 60.0 < water < 100.0
+
+  // The salt's label goes by its rounded temperature.
+  expect (percent_in(tab, css(".close-up .tone-salt"), "top") - salt).abs() < 0.1
+  expect (percent_in(tab, css(".close-up .tone-water"), "top") - water).abs() < 0.001
+}
+
+test "the ticks and the rings are at the temperatures that they give" {
+  tab = open_uneven()
+  for tick in 150..=600 by 50 {
+    expect celsius(percent_in(tab, css(".tick", text: "{tick} °C"), "top")) == "{tick}.0"
+  }
+
+  for (ring, reading) in [
+    ("Salt in", "546.4"), ("Salt out", "302.3"), ("Water in", "203.1"), ("Steam out", "472.5"),
+  ] {
+    expect celsius(percent_in(tab, "{ring} handle", "top")) == reading
+    expect tab.has_text("{ring} handle", "{reading} °C")
+    expect tab.attribute("{ring} handle", "aria-valuenow") == reading
+  }
+}
+
+test "the heat axis has the total, its parts and the stretch where the water boils" {
+  tab = open_uneven()
+  expect tab.texts(css(".heat-axis span")) == ["0", "Heat transferred", "254.8 MW"]
+  expect tab.texts(css(".shares dd")) == ["19.8% 50.5 MW", "57.8% 147.4 MW", "22.4% 56.9 MW"]
+  expect ["left", "right"].map(side => percent_in(tab, css(".boiling"), side).to_fixed(1))
+    == ["19.8", "22.3"]
+}
+
+test "the graph, the close-up and the plant mark a narrow pinch, and not cold salt" {
+  tab = open_uneven()
+  enter(tab, "Salt minimum", "302.4")
+  expect tab.count(css(".too-narrow")) == 0
+  enter(tab, "Minimum pinch", "46.5")
+  for place in [".plot", ".close-up", ".scene"] {
+    expect tab.count(css("{place} .too-narrow")) == 1
+  }
 }
