@@ -1,9 +1,41 @@
 import json
-import test_tabs { css, open_tab }
+import random
+import test_tabs { BrowserTab, css, open_tab }
 import ./design { Design, Tenths }
-import ./steps { figures }
+import ./model { Model, is_nearest, is_rounded_down, is_within }
+import ./samples { uneven }
+import ./setting { Setting }
+import ./steps { figures, open_on }
 
 with test_tabs
+
+// The number that each match begins with.
+fn numbers(tab: BrowserTab, selector: Str) -> List<Tenths> {
+  tab.texts(css(selector))
+    .map(text => Tenths.read(text.replace("%", "").cut(' ').0) else panic("not a number"))
+}
+
+fn expect_model(tab: BrowserTab, design: Design) {
+  exact = Model(design)
+  [flow, hours, pinch, duty] = numbers(tab, ".figures .value") else panic("not four figures")
+  expect is_nearest(flow, exact.flow) and is_nearest(duty, exact.duty)
+  expect is_rounded_down(hours, exact.hours) and is_rounded_down(pinch, exact.pinch)
+
+  salt = numbers(tab, ".readings .salt")
+  for i, celsius in exact.salt { expect is_rounded_down(salt[i], celsius) }
+
+  (percents, megawatts) = (numbers(tab, ".shares strong"), numbers(tab, ".shares span"))
+  expect percents.sum(it => it.units) == 1000 and megawatts.sum(it => it.units) == duty.units
+  for i, heat in exact.megawatts {
+    expect is_within(percents[i], 100.0 * heat / exact.duty, 0.1)
+      and is_within(megawatts[i], heat, 0.15)
+  }
+
+  is_rejected = pinch < design.minimum_pinch or design.salt_out < design.salt_minimum
+  expect tab.texts(css(".verdict h2"))
+    == [if is_rejected { "Design rejected" } else { "Design accepted" }]
+  expect (tab.count(css(".figures.void")) == 1) == is_rejected
+}
 
 test "any design is drawn, with shares that total a hundred as they're shown" (design: Design) {
   set_time_limit(120s)
@@ -14,6 +46,59 @@ test "any design is drawn, with shares that total a hundred as they're shown" (d
     shown = tab.texts(css(place)).filter_map(text => Tenths.read(text.replace("%", "")))
     expect shown.size == 3 and shown.sum(share => share.units) == 1000
   }
+}
+
+// Most generated designs are far-fetched and rejected, so these stay near a likely one.
+test "the figures and the verdict agree with the model for likely designs" {
+  set_time_limit(120s)
+  tab = open_tab("/")
+  var rng = random.new(1), accepted = 0
+  for _ in 0..40 {
+    var design = uneven
+    for setting in Setting.all {
+      design = setting.set_in(design, setting.value_in(uneven) * (800 + rng.below(400)) / 1000)
+    }
+
+    tab.store(:local, "design", json.encode(design))
+    expect_model(tab, design)
+    if tab.is_visible("Design accepted") { accepted += 1 }
+  }
+
+  expect 10 <= accepted <= 30
+}
+
+test "the figures agree with the model at the greatest flow and at the least" {
+  greatest = Design {
+    salt_in: 900,
+    salt_out: 899.9,
+    salt_capacity: 0.1,
+    salt_minimum: 0,
+    hot_tank: 500_000,
+    water_in: 0,
+    boiling_point: 450,
+    steam_out: 899.9,
+    water_capacity: 30,
+    latent_heat: 3000,
+    steam_capacity: 30,
+    steam_flow: 2000,
+    minimum_pinch: 0.1,
+  }
+
+  least = Design {
+    ..greatest,
+    salt_out: 0.1,
+    salt_capacity: 30,
+    boiling_point: 0,
+    steam_out: 0,
+    latent_heat: 1,
+    steam_flow: 0.1,
+  }
+
+  (design, at_sunrise) = each((greatest, "Hot tank, 0 t"), (least, "Hot tank, 500,000 t"))
+  tab = open_on(design)
+  expect_model(tab, design)
+  tab.type("Time of night", "720")
+  expect tab.is_visible(at_sunrise)
 }
 
 test "the page fits a phone" {

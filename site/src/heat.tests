@@ -1,3 +1,4 @@
+import ./model { Model, is_nearest, is_rounded_down }
 import ./samples { plain }
 
 test "a design that's worked out by hand" {
@@ -13,4 +14,14 @@ test "water that comes and goes at its boiling point takes only its latent heat"
 
 test "an empty tank lasts no time" {
   expect tank_hours(Design { ..plain, hot_tank: 0 }).rounded() == 0
+}
+
+test "any design's figures agree with the model, and so are in the right units" (design: Design) {
+  exact = Model(design)
+  expect is_nearest(duty(design).rounded(), exact.duty)
+  expect is_nearest(salt_flow(design).rounded(), exact.flow)
+  expect is_rounded_down(shown_hours(design), exact.hours)
+  for i, corner in Corner.all {
+    expect is_nearest(salt_at(design, corner).rounded(), exact.salt[i])
+  }
 }

@@ -7,6 +7,11 @@ test "the size is each duty over its log-mean gap" {
 
 test "parallel curves have the mean of their one gap" { expect log_mean(20.0, 20.0) == 20.0 }
 
+test "gaps that are nearly equal still get their log-mean, whichever is the larger" {
+  expect log_mean(20.0, 20.1).to_fixed(3) == "20.050"
+    and log_mean(20.1, 20.0).to_fixed(3) == "20.050"
+}
+
 test "no size is enough for curves that touch or cross" {
   expect conductance(Design { ..plain, salt_out: 237.5 }) is none
   expect conductance(Design { ..plain, salt_out: 225 }) is none
