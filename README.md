@@ -56,6 +56,8 @@ These are **only tested**:
 - The pinch and the hours are rounded down, so they never look better than they are.
 - A rejected design still shows its figures, in gray, but isn't run through the night.
 - A comma is a decimal mark. An entry with too many decimal places is refused, and not rounded.
+- A link that's been cut short is refused. So its last number, the minimum pinch, has to be written
+  with its decimal place.
 - Each number has a range, such as 0 to 900 °C, which its field gives if an entry is outside it.
 - The examples aren't any real plant's data. The boiling data were written from memory of the steam
   tables, so check them before you rely on them.

@@ -22,8 +22,10 @@ task open_link {
   if not Setting.all.any(it => router.query(it.name) is not none) { return }
   texts = Map.of(Setting.all, it => (Text(it.name), router.query(it.name) else ""))
   match fields.read<Design>(texts) {
-    some(design) => workbench.change_to(design)
-    none =>
+    // The minimum pinch comes last. In a link that's been cut short, its "15.0" could read as 1.
+    some(design) if texts.get("minimum_pinch") == "{design.minimum_pinch}" =>
+      workbench.change_to(design)
+    else =>
       toasts.show("That link doesn't hold a whole design, so nothing has changed.", kind: :error)
   }
 

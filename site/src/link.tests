@@ -1,10 +1,12 @@
+import json
 import test_tabs { open_tab }
-import ./steps { enter, figures, open_plain }
+import ./samples { plain, uneven }
+import ./steps { enter, figures, open_on }
 
 with test_tabs
 
-fn copied_query() -> Text {
-  tab = open_plain()
+fn copied_query(design: Design = plain) -> Text {
+  tab = open_on(design)
   tab.click("Copy link")
   address = tab.copied() else panic("nothing was copied")
   expect address.starts_with("http")
@@ -35,4 +37,16 @@ test "a link that's cut short or out of order is refused" {
   friend = open_tab("/?{damaged}", browser: "friend")
   expect friend.is_visible("That link doesn't hold a whole design, so nothing has changed.")
   expect friend.value("Salt in") == "565.0"
+}
+
+test "a link carries every digit of every number" {
+  friend = open_tab("/?{copied_query(uneven)}", browser: "friend")
+  expect friend.stored(:local, "design") == json.encode(uneven)
+}
+
+test "a link that's cut inside its last number isn't taken for a lower minimum pinch" {
+  query = copied_query(Design { ..plain, minimum_pinch: 50.5 })
+  friend = open_tab("/?{query.first_bytes(query.size - each(1..=4))}", browser: "friend")
+  expect friend.value("Minimum pinch") == "15.0"
+  expect friend.is_visible("That link doesn't hold a whole design, so nothing has changed.")
 }
