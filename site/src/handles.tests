@@ -81,3 +81,19 @@ test "a finger can drag the salt's line" {
   tab.finger_up()
   expect tab.value("Salt out") == "340.0"
 }
+
+test "left and right move a handle too, but not as part of one of the browser's shortcuts" {
+  tab = open_plain()
+  for (key, water_in) in [("right", "201.0"), ("shift+left", "200.9"), ("ctrl+up", "200.9")] {
+    tab.press_in("Water in handle", key)
+    expect tab.value("Water in") == water_in
+  }
+}
+
+test "the scale holds still during a drag, and fits the curves again after it" {
+  tab = open_plain()
+  pull(tab, 1.0, 550.0, 480.0)
+  expect tab.value("Salt in") == "480.0" and tab.texts(css(".tick")).last() == "600 °C"
+  tab.pointer_up()
+  expect tab.texts(css(".tick")).last() == "500 °C"
+}

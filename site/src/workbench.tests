@@ -48,3 +48,28 @@ test "neither a drag nor Undo erases what another tab does meanwhile" {
   expect figures(first)[0] == "250.0 kg/s" and figures(second)[0] == "250.0 kg/s"
   expect first.is_disabled("Undo")
 }
+
+test "Undo in the middle of a drag takes back just the drag" {
+  tab = open_plain()
+  enter(tab, "Steam flow", "50")
+  pull(tab, 0.0, 300.0, 350.0)
+  expect tab.value("Salt out") == "350.0"
+  tab.press("ctrl+z")
+  tab.pointer_up()
+  expect tab.value("Salt out") == "300.0" and tab.value("Steam flow") == "50.0"
+}
+
+test "the keys undo and redo in order, and a new change leaves nothing to redo" {
+  tab = open_plain()
+  tab.press_in("Salt in handle", "up")
+  for (key, salt_in) in [
+    ("up", "552.0"), ("ctrl+z", "551.0"), ("ctrl+z", "550.0"), ("ctrl+shift+z", "551.0"),
+    ("pageup", "561.0"), ("ctrl+shift+z", "561.0"), ("ctrl+z", "551.0"),
+  ] {
+    tab.press(key)
+    expect tab.value("Salt in") == salt_in
+  }
+
+  tab.reload()
+  expect tab.value("Salt in") == "551.0"
+}
