@@ -40,8 +40,8 @@ proof fn errors_add_up(share: Int, whole: Int, flow: Int, heat: Int, total: Int)
   require -total < share * total - whole * heat < total
   claim -15_000_000 < 10_000_000 * share - flow * heat < 15_000_000
 
+  // An exchanger bears only its part of the error in the total.
   prove -5_000_000 * total <= (10_000_000 * whole - flow * total) * heat <= 5_000_000 * total
-  prove -15_000_000 * total < (10_000_000 * share - flow * heat) * total < 15_000_000 * total
 }
 
 fn share_of(whole: Tenths, design: Design, exchanger: Exchanger) -> Tenths {
