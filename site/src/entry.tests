@@ -73,3 +73,17 @@ test "the boiling point carries an end that it passes" {
 test "what a field shows reads back the same" (design: Design, setting: Setting) {
   expect enter(design, setting, setting.format(setting.value_in(design))) == design
 }
+
+test "any text is either refused with a reason, or taken as the number that it spells" (
+  setting: Setting,
+  keys: List<u8>,
+) {
+  typed = keys.map(key => "0123456789.,-+e ".bytes[key % 16]).utf8_lossy()
+  design = enter(plain, setting, typed) catch e {
+    expect not e.reason.is_blank()
+    return
+  }
+
+  expect setting.format(setting.value_in(design)).to_float()
+    == typed.trim().replace(",", ".").to_float()
+}
