@@ -30,20 +30,40 @@ The balance is worked in exact fractions. These are **proved** for every design 
 | Rule | In site/src |
 |-|-|
 | The heat lost by the salt equals the heat gained by the water, in each exchanger and in all three. | heat.stet |
+| The total megawatts equal both the water's gain and the salt's loss, each worked out from the entered numbers. | heat.stet |
 | The tank's hours, at the salt's flow, use exactly the salt that it holds. | heat.stet |
-| The three rounded shares total exactly 100%, and each is within 0.1 of its exact value. Their megawatts add up to the rounded total. | shares.stet |
-| The curves are nowhere closer than at the pinch, even between the kinks. | pinch.stet |
+| The hours and the pinch are rounded down to a tenth. | heat.stet, pinch.stet |
+| The three rounded shares total exactly 100%, and each is within 0.1 of its exact value. | shares.stet |
+| The exchangers' megawatts add up to the rounded total, and each is within 0.15 MW of its exact value. None is negative, and an idle exchanger has none. | shares.stet |
+| The pinch is the salt's temperature less the water's, and the curves are nowhere closer, even between the kinks. | pinch.stet |
 | A design is rejected exactly when its pinch or its salt is below the entered minimum. An accepted design's curves never touch. | verdict.stet |
 | The least flow is accepted, and no other outlet temperature, in tenths of a degree, is accepted with less. If any is accepted, one is found. | least_flow.stet |
-| A rejected design is never kept for comparison. | shortlist.stet |
+| At night the hot tank empties at the salt's flow, to the tonne, and the town is lit for exactly the tank's hours. "Lit until" gives the minute in which it runs dry. A rejected design isn't run. | night.stet |
+| Dragging a ring changes only that temperature. Dragging the salt's line changes only its two ends, and keeps its flow. | drag.stet |
+| A number that's entered is used exactly if it's within its field's limits, and is otherwise refused. | entry.stet |
+| A new boiling point takes along an end of the water's curve only if it passes that end, and just that far. Apart from that, an entry changes no other number. | design.stet, setting.stet |
+| Choosing a pressure is like entering its boiling point and its latent heat. A higher pressure has a higher boiling point and less latent heat. | steam_table.stet |
+| An accepted design can be kept, once, and a rejected one never is. Keeping or removing one leaves the others as they were, in order. | shortlist.stet |
 
-These are **only tested**:
+The proofs stop at these, which are **only tested**:
 
-- The formulas for the water's heat, and the units, which the proofs share with the code. They're
-  compared with designs that were worked out by hand.
-- All that the page draws and says, including that it shows the proved figures.
-- Typing, dragging, undo, saving, links and two tabs at once.
-- The exchangers' size (UA), and the night's clock.
+- That the formulas and their units are the right physics, since the claims share them with the code.
+  They're compared with two designs that are worked out in samples.tests, and on generated designs
+  with a separate model, in model.tests.
+- All that the page draws and says, including that it shows the proved figures and that each control
+  calls the proved rule. For a color, such as a rejected design's gray, the tests see the class and
+  not the style sheet.
+- Turning a pointer's travel into degrees, the snap to the least flow, reading a typed number, each
+  field's range, and writing a minute as a time of day.
+- Undo, saving, links and two tabs at once.
+- The exchangers' size (UA).
+- The boiling data's values. They agree with equations for saturated water, to the nearest 0.1 K and
+  within 0.4 kJ/kg.
+- That sharing out the heat, dragging, entering and keeping never panic. Their proofs are about calls
+  that return. The balance, the pinch, the verdict, the least flow and the night are proved not to.
+
+What comes from a link or from the browser's storage is **checked at run time**. A design is refused
+if a number is out of range or its ends are out of order, and a saved list if it has a rejected design.
 
 ## Where the brief was silent
 
@@ -60,7 +80,7 @@ These are **only tested**:
   with its decimal place.
 - Each number has a range, such as 0 to 900 °C, which its field gives if an entry is outside it.
 - The examples aren't any real plant's data. The boiling data were written from memory of the steam
-  tables, so check them before you rely on them.
+  tables, and so were the equations that test them. Check them before you rely on them.
 
 ## Stet's parts
 
