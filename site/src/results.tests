@@ -111,3 +111,14 @@ test "curves that just touch aren't said to cross" {
   expect verdict(tab) == ["Design rejected", "The pinch is 10.0 K too narrow."]
   expect tab.is_visible("at the cold end")
 }
+
+test "the least flow that's shown is enough to keep the pinch" {
+  tab = open_plain()
+  enter(tab, "Steam flow", "2")
+
+  // It takes 8.333 kg/s. At 8.3, the salt would leave at 248.8 °C, and the pinch would be 9.0 K.
+  expect tab.has_text(css(".advice p"), "The pinch allows as little as 8.4 kg/s,")
+  tab.click("Use the least flow")
+  tab.click("Keep this design")
+  expect figures(tab)[0] == "8.4 kg/s" and tab.texts(css("tbody tr > :nth-child(4)")) == ["8.4"]
+}
