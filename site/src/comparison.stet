@@ -5,7 +5,7 @@ import storage
 import extra/data_table { column }
 import widgets/toasts
 import ./design { Design, Tenths }
-import ./heat { duty, salt_flow, shown_hours }
+import ./heat { duty, shown_flow, shown_hours }
 import ./pinch { pinch }
 import ./shortlist { Shortlist }
 import ./sizing { conductance }
@@ -35,7 +35,7 @@ fn row_for(number: Int, design: Design) -> Row {
     summary: "{number}. Salt {salt}, water {water} °C",
     pinch: pinch(design),
     heat: duty(design).rounded(),
-    flow: salt_flow(design).rounded(),
+    flow: shown_flow(design),
     hours: shown_hours(design),
     size: conductance(design) else panic("an accepted design's curves never touch"),
     design,

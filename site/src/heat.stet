@@ -78,6 +78,9 @@ pub fn salt_flow(design: Design) -> Ratio {
   Ratio { top: design.steam_flow.units * total_heat(design), bottom: 10 * salt_heat(design) }
 }
 
+// The flow as it's shown.
+pub fn shown_flow(design: Design) -> Tenths { salt_flow(design).rounded() }
+
 // How long the hot tank lasts with no sun to refill it.
 pub fn tank_hours(design: Design) -> Ratio {
   // In that many hours, the flow carries off exactly the kilograms that the tank held.

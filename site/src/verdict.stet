@@ -1,6 +1,6 @@
 // Whether a design is accepted, and if it isn't, why.
 import ./design { Design }
-import ./heat { Corner, salt_at }
+import ./heat { Corner, heat_up_to, salt_at, shown_flow, total_heat, water_at }
 import ./pinch { gap_at, pinch }
 
 must not panic
@@ -31,4 +31,16 @@ pub fn is_accepted(design: Design) -> Bool {
   }
 
   not is_pinch_too_narrow(design) and not is_salt_too_cold(design)
+}
+
+// An engineer who sets the pumps to an accepted design's flow, as it's shown, breaks neither limit.
+// By each corner, that much salt can give the water its heat without cooling too far.
+pub proof fn shown_flow_is_enough(design: Design, corner: Corner) {
+  require is_accepted(design)
+
+  spec to_give = design.steam_flow.units * (total_heat(design) - heat_up_to(design, corner))
+  spec per_tenth = shown_flow(design).units * design.salt_capacity.units
+  spec coldest =
+    max(water_at(design, corner).units + design.minimum_pinch.units, design.salt_minimum.units)
+  claim per_tenth * (design.salt_in.units - coldest) >= to_give
 }

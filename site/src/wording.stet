@@ -1,6 +1,6 @@
 // The words and figures that describe a design, which several parts of the page share.
 import ./design { Design, Tenths }
-import ./heat { Corner, salt_flow, shown_hours }
+import ./heat { Corner, shown_flow, shown_hours }
 import ./least_flow { with_least_flow }
 import ./pinch { gap_at, pinch, pinch_corner }
 import ./verdict { is_accepted, is_pinch_too_narrow, is_salt_too_cold }
@@ -12,7 +12,7 @@ pub table place(corner: Corner) -> Str {
   :hot_end        => "at the hot end"
 }
 
-pub fn flow(design: Design) -> Text { "{salt_flow(design).rounded()} kg/s" }
+pub fn flow(design: Design) -> Text { "{shown_flow(design)} kg/s" }
 
 pub fn hours(design: Design) -> Text { "{shown_hours(design)} h" }
 
