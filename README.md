@@ -32,7 +32,8 @@ The balance is worked in exact fractions. These are **proved** for every design 
 | The heat lost by the salt equals the heat gained by the water, in each exchanger and in all three. | heat.stet |
 | The total megawatts equal both the water's gain and the salt's loss, each worked out from the entered numbers. | heat.stet |
 | The tank's hours, at the salt's flow, use exactly the salt that it holds. | heat.stet |
-| The hours and the pinch are rounded down to a tenth. | heat.stet, pinch.stet |
+| The hours and the pinch are rounded down to a tenth, and the salt flow is rounded up. | heat.stet, pinch.stet |
+| Pumping an accepted design's flow, as it's shown, keeps the pinch and the salt at or above their minimums. | verdict.stet |
 | The three rounded shares total exactly 100%, and each is within 0.1 of its exact value. | shares.stet |
 | The exchangers' megawatts add up to the rounded total, and each is within 0.15 MW of its exact value. None is negative, and an idle exchanger has none. | shares.stet |
 | The pinch is the salt's temperature less the water's, and the curves are nowhere closer, even between the kinks. | pinch.stet |
@@ -73,7 +74,8 @@ if a number is out of range or its ends are out of order, and a saved list if it
 - Heat capacities are constant, and there's no heat loss, pressure drop or reheat.
 - Water arrives at or below its boiling point, and steam leaves at or above it. A drag stops there,
   and an entry beyond it is refused. Moving the boiling point past an end takes that end along.
-- The pinch and the hours are rounded down, so they never look better than they are.
+- The pinch and the hours are rounded down and the flow is rounded up, so they never look better than
+  they are. The hours go by the exact flow.
 - A rejected design still shows its figures, in gray, but isn't run through the night.
 - A comma is a decimal mark. An entry with too many decimal places is refused, and not rounded.
 - A link that's been cut short is refused. So its last number, the minimum pinch, has to be written

@@ -2,7 +2,7 @@ import json
 import random
 import test_tabs { BrowserTab, css, open_tab }
 import ./design { Design, Tenths }
-import ./model { Model, is_nearest, is_rounded_down, is_within }
+import ./model { Model, is_nearest, is_rounded_down, is_rounded_up, is_within }
 import ./samples { uneven }
 import ./setting { Setting }
 import ./steps { figures, open_on }
@@ -18,7 +18,7 @@ fn numbers(tab: BrowserTab, selector: Str) -> List<Tenths> {
 fn expect_model(tab: BrowserTab, design: Design) {
   exact = Model(design)
   [flow, hours, pinch, duty] = numbers(tab, ".figures .value") else panic("not four figures")
-  expect is_nearest(flow, exact.flow) and is_nearest(duty, exact.duty)
+  expect is_rounded_up(flow, exact.flow) and is_nearest(duty, exact.duty)
   expect is_rounded_down(hours, exact.hours) and is_rounded_down(pinch, exact.pinch)
 
   salt = numbers(tab, ".readings .salt")

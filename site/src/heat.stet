@@ -78,8 +78,13 @@ pub fn salt_flow(design: Design) -> Ratio {
   Ratio { top: design.steam_flow.units * total_heat(design), bottom: 10 * salt_heat(design) }
 }
 
-// The flow as it's shown.
-pub fn shown_flow(design: Design) -> Tenths { salt_flow(design).rounded() }
+// The flow as it's shown. It's rounded up, since any less salt would cool too far.
+pub fn shown_flow(design: Design) -> Tenths {
+  spec exact = salt_flow(design)
+  claim (result.units - 1) * exact.bottom < 10 * exact.top <= result.units * exact.bottom
+
+  salt_flow(design).rounded_up()
+}
 
 // How long the hot tank lasts with no sun to refill it.
 pub fn tank_hours(design: Design) -> Ratio {

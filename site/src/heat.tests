@@ -1,4 +1,4 @@
-import ./model { Model, is_nearest, is_rounded_down }
+import ./model { Model, is_nearest, is_rounded_down, is_rounded_up }
 import ./samples { plain }
 
 test "a design that's worked out by hand" {
@@ -19,7 +19,7 @@ test "an empty tank lasts no time" {
 test "any design's figures agree with the model, and so are in the right units" (design: Design) {
   exact = Model(design)
   expect is_nearest(duty(design).rounded(), exact.duty)
-  expect is_nearest(salt_flow(design).rounded(), exact.flow)
+  expect is_rounded_up(shown_flow(design), exact.flow)
   expect is_rounded_down(shown_hours(design), exact.hours)
   for i, corner in Corner.all {
     expect is_nearest(salt_at(design, corner).rounded(), exact.salt[i])

@@ -48,3 +48,5 @@ pub fn is_within(shown: Tenths, exact: F64, error: F64) -> Bool {
 pub fn is_nearest(shown: Tenths, exact: F64) -> Bool { is_within(shown, exact, 0.05) }
 
 pub fn is_rounded_down(shown: Tenths, exact: F64) -> Bool { is_nearest(shown, exact - 0.05) }
+
+pub fn is_rounded_up(shown: Tenths, exact: F64) -> Bool { is_nearest(shown, exact + 0.05) }

@@ -19,8 +19,15 @@ pub fn Ratio.rounded_down(self) -> Tenths {
   Tenths.units((10 * @top).floor_div(@bottom))
 }
 
+pub fn Ratio.rounded_up(self) -> Tenths {
+  claim (result.units - 1) * @bottom < 10 * @top <= result.units * @bottom
+
+  Tenths.units((10 * @top).ceil_div(@bottom))
+}
+
 pub fn Ratio.to_float(self) -> F64 { F64(@top) / F64(@bottom) }
 
 expect Ratio { top: 1, bottom: 4 }.rounded() == 0.3
 expect Ratio { top: 2, bottom: 3 }.rounded_down() == 0.6
 expect Ratio { top: -1, bottom: 100 }.rounded_down() == -0.1
+expect Ratio { top: 1, bottom: 3 }.rounded_up() == 0.4

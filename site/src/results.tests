@@ -72,7 +72,7 @@ test "the hours are never rounded up" {
   expect figures(tab)[1] == "4.9 h"
 }
 
-test "uneven figures go to the nearest tenth, but the hours and the pinch go down" {
+test "the heat goes to the nearest tenth, the flow goes up, and the hours and the pinch go down" {
   tab = open_uneven()
   expect tab.texts(css(".figures dt")) == ["Salt flow", "Hot tank lasts", "Pinch", "Heat"]
   expect figures(tab) == ["688.0 kg/s", "6.3 h", "46.4 K", "254.8 MW"]

@@ -43,4 +43,23 @@ pub proof fn shown_flow_is_enough(design: Design, corner: Corner) {
   spec coldest =
     max(water_at(design, corner).units + design.minimum_pinch.units, design.salt_minimum.units)
   claim per_tenth * (design.salt_in.units - coldest) >= to_give
+
+  spec fall = design.salt_in.units - design.salt_out.units
+  spec room = design.salt_in.units - coldest
+  spec total = total_heat(design)
+  spec part = total - heat_up_to(design, corner)
+  prove gap_at(design, corner).top >= design.minimum_pinch.units * total
+  more_salt_cools_less(per_tenth, design.steam_flow.units, fall, room, part, total)
+}
+
+// If the salt can give all of the heat over its whole fall, it can give any part of the heat over
+// that part of its fall.
+proof fn more_salt_cools_less(salt: Int, steam: Int, fall: Int, room: Int, part: Int, total: Int) {
+  require fall > 0 and total > 0 and steam > 0 and part >= 0
+  require salt * fall >= steam * total
+  require room * total >= fall * part
+  claim salt * room >= steam * part
+
+  prove room >= 0
+  prove salt * fall * room >= steam * total * room >= steam * fall * part
 }

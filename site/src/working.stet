@@ -14,7 +14,8 @@ pub view Working(design: Design) {
       <hgroup>
         <h2>"The working"</h2>
         <p>
-          "Each heat capacity is a mean over its range. There's no heat loss, pressure drop or reheat."
+          "Each heat capacity is a mean over its range. There's no heat loss, pressure drop or reheat. "
+          "The sums use the exact salt flow, which is shown rounded up."
         </p>
       </hgroup>
     </header>
