@@ -18,3 +18,9 @@ test "an exchanger with nothing to do gets nothing" {
 test "any design's shares make a hundred" (design: Design) {
   expect percents(design).sum(it => it.units) == 1000
 }
+
+test "an exchanger's megawatts aren't moved off a tenth that's exact" {
+  // The three take 8.04, exactly 120.6 and 2.5125 MW, which make 131.1525.
+  design = Design { ..plain, water_in: 280, steam_out: 310, steam_flow: 100.5 }
+  expect Exchanger.all.map(it => megawatts(design, it)) == [8.1, 120.6, 2.5]
+}
