@@ -14,10 +14,10 @@ pub fn percent(design: Design, exchanger: Exchanger) -> Tenths {
 }
 
 pub fn megawatts(design: Design, exchanger: Exchanger) -> Tenths {
-  // It's less than 0.15 MW from the steam's flow × the heat that it gains there. Rounding the total
-  // costs up to 0.05, and splitting it costs less than 0.1. Both sides are in hundredths of a watt.
+  // It's less than 0.1 MW from the steam's flow × the heat that it gains there. Both sides are in
+  // hundredths of a watt.
   spec exact = design.steam_flow.units * heat_in(design, exchanger)
-  claim -15_000_000 < 10_000_000 * result.units - exact < 15_000_000
+  claim -10_000_000 < 10_000_000 * result.units - exact < 10_000_000
 
   // No exchanger seems to cool the water, and an idle one isn't handed a leftover tenth.
   claim result >= 0 and (result == 0 or heat_in(design, exchanger) > 0)
