@@ -35,7 +35,7 @@ The balance is worked in exact fractions. These are **proved** for every design 
 | The hours and the pinch are rounded down to a tenth, and the salt flow is rounded up. | heat.stet, pinch.stet |
 | Pumping an accepted design's flow, as it's shown, keeps the pinch and the salt at or above their minimums. | verdict.stet |
 | The three rounded shares total exactly 100%, and each is within 0.1 of its exact value. | shares.stet |
-| The exchangers' megawatts add up to the rounded total, and each is within 0.15 MW of its exact value. None is negative, and an idle exchanger has none. | shares.stet |
+| The exchangers' megawatts add up to the rounded total, and each is within 0.1 MW of its exact value. None is negative, and an idle exchanger has none. | shares.stet |
 | The pinch is the salt's temperature less the water's, and the curves are nowhere closer, even between the kinks. | pinch.stet |
 | A design is rejected exactly when its pinch or its salt is below the entered minimum. An accepted design's curves never touch. | verdict.stet |
 | The least flow is accepted, and no other outlet temperature, in tenths of a degree, is accepted with less. If any is accepted, one is found. | least_flow.stet |
@@ -60,8 +60,8 @@ The proofs stop at these, which are **only tested**:
 - The exchangers' size (UA).
 - The boiling data's values. They agree with equations for saturated water, to the nearest 0.1 K and
   within 0.4 kJ/kg.
-- That sharing out the heat, dragging, entering and keeping never panic. Their proofs are about calls
-  that return. The balance, the pinch, the verdict, the least flow and the night are proved not to.
+- That dragging, entering and keeping never panic. Their proofs are about calls that return. The
+  balance, the shares, the pinch, the verdict, the least flow and the night are proved not to.
 
 What comes from a link or from the browser's storage is **checked at run time**. A design is refused
 if a number is out of range or its ends are out of order, and a saved list if it has a rejected design.

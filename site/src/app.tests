@@ -28,7 +28,7 @@ fn expect_model(tab: BrowserTab, design: Design) {
   expect percents.sum(it => it.units) == 1000 and megawatts.sum(it => it.units) == duty.units
   for i, heat in exact.megawatts {
     expect is_within(percents[i], 100.0 * heat / exact.duty, 0.1)
-      and is_within(megawatts[i], heat, 0.15)
+      and is_within(megawatts[i], heat, 0.1)
   }
 
   is_rejected = pinch < design.minimum_pinch or design.salt_out < design.salt_minimum

@@ -2,7 +2,7 @@
 import ./design { Design, Tenths }
 import ./heat { Exchanger, duty, heat_in, total_heat }
 
-must only panic explicitly
+must not panic
 
 // The exchanger's share of the heat, in percent.
 pub fn percent(design: Design, exchanger: Exchanger) -> Tenths {
@@ -10,7 +10,7 @@ pub fn percent(design: Design, exchanger: Exchanger) -> Tenths {
   spec error = result.units * total_heat(design) - 1000 * heat_in(design, exchanger)
   claim -total_heat(design) < error < total_heat(design)
 
-  share_of(100, design, exchanger)
+  share_of(heats_times(1000, design), total_heat(design), exchanger)
 }
 
 pub fn megawatts(design: Design, exchanger: Exchanger) -> Tenths {
@@ -22,32 +22,31 @@ pub fn megawatts(design: Design, exchanger: Exchanger) -> Tenths {
   // No exchanger seems to cool the water, and an idle one isn't handed a leftover tenth.
   claim result >= 0 and (result == 0 or heat_in(design, exchanger) > 0)
 
-  whole = duty(design).rounded()
-  share = share_of(whole, design, exchanger)
-  proof errors_add_up(
-    share.units,
-    whole.units,
-    design.steam_flow.units,
-    heat_in(design, exchanger),
-    total_heat(design),
-  )
-  share
+  share_of(heats_times(design.steam_flow.units, design), 10_000_000, exchanger)
 }
 
-proof fn errors_add_up(share: Int, whole: Int, flow: Int, heat: Int, total: Int) {
-  require 0 <= heat <= total
-  require -5_000_000 <= 10_000_000 * whole - flow * total <= 5_000_000
-  require -total < share * total - whole * heat < total
-  claim -15_000_000 < 10_000_000 * share - flow * heat < 15_000_000
+fn heats_times(factor: Int, design: Design) -> [Size; 3] {
+  require 0 <= factor <= 20_000
 
-  // An exchanger bears only its part of the error in the total.
-  prove -5_000_000 * total <= (10_000_000 * whole - flow * total) * heat <= 5_000_000 * total
+  [
+    factor * heat_in(design, :preheater),
+    factor * heat_in(design, :boiler),
+    factor * heat_in(design, :superheater),
+  ]
 }
 
-fn share_of(whole: Tenths, design: Design, exchanger: Exchanger) -> Tenths {
-  heats = [heat_in(design, :preheater), heat_in(design, :boiler), heat_in(design, :superheater)]
-  shares = whole.split_by_weights(heats) else panic("boiling always takes some heat")
-  shares[Int(exchanger)]
+// An exchanger's exact part, in tenths, is its top over `bottom`. All three are rounded down. The
+// tenths that their rounded total has left go to those that lost the most, and in a tie to the
+// colder.
+fn share_of(tops: [Size; 3], bottom: Size, exchanger: Exchanger) -> Tenths {
+  require bottom > 0
+  claim -bottom < result.units * bottom - tops[Int(exchanger)] < bottom
+
+  at = Int(exchanger)
+  losses = [tops[0] % bottom, tops[1] % bottom, tops[2] % bottom]
+  left_over = (2 * (losses[0] + losses[1] + losses[2]) + bottom) / (2 * bottom)
+  ahead = losses[..at].count(it => it >= losses[at]) + losses[at..].count(it => it > losses[at])
+  Tenths.units(tops[at] / bottom + if ahead < left_over { 1 } else { 0 })
 }
 
 pub proof fn shares_add_up(design: Design) {
@@ -55,4 +54,21 @@ pub proof fn shares_add_up(design: Design) {
     == 100
   claim megawatts(design, :preheater) + megawatts(design, :boiler) + megawatts(design, :superheater)
     == duty(design).rounded()
+
+  parts_make_whole(heats_times(1000, design), total_heat(design))
+}
+
+proof fn parts_make_whole(tops: [Size; 3], bottom: Size) {
+  require bottom > 0 and tops[0] + tops[1] + tops[2] == 1000 * bottom
+  claim share_of(tops, bottom, :preheater)
+      + share_of(tops, bottom, :boiler)
+      + share_of(tops, bottom, :superheater)
+    == 100
+
+  // Rounding down loses a whole number of tenths, and just that many are handed back.
+  spec lost = tops[0] % bottom + tops[1] % bottom + tops[2] % bottom
+  spec short = 1000 - tops[0] / bottom - tops[1] / bottom - tops[2] / bottom
+  prove lost == short * bottom
+  prove 0 <= short <= 2
+  prove (2 * lost + bottom) / (2 * bottom) == short
 }

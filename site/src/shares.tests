@@ -14,9 +14,10 @@ test "an exchanger with nothing to do gets nothing" {
   expect percents(Design { ..plain, water_in: 300, steam_out: 300 }) == [0, 100, 0]
 }
 
-// The proofs don't cover a panic in the library's split, so this runs it on designs of every size.
-test "any design's shares make a hundred" (design: Design) {
+test "any design's shares make a hundred, by the largest remainders" (design: Design) {
   expect percents(design).sum(it => it.units) == 1000
+  expect Tenths(100).split_by_weights(Exchanger.all.map(it => heat_in(design, it)))
+    == percents(design)
 }
 
 test "an exchanger's megawatts aren't moved off a tenth that's exact" {
