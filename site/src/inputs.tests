@@ -80,3 +80,11 @@ test "a typed boiling point says so only when it moves an end" {
     and tab.is_visible("Steam out moved with the boiling point, to 460.1 °C.")
   expect tab.value("Steam out") == "460.1" and tab.value("Water in") == "200.0"
 }
+
+test "a design isn't accepted against the old minimum with no word that the new one was refused" {
+  tab = open_plain()
+  tab.type("Salt minimum", "350.25")
+  tab.click("Use the least flow")
+  expect tab.value("Salt out") == "250.0" and tab.is_visible("Design accepted")
+  expect tab.is_visible("Your entry for Salt minimum, “350.25”, was refused and hasn't been used.")
+}
