@@ -1,4 +1,4 @@
-import test_tabs { css, open_tab, role }
+import test_tabs { css, open_tab, role, wait }
 import ./samples { plain }
 import ./steps { enter, figures, open_plain, open_uneven }
 
@@ -87,4 +87,34 @@ test "a design isn't accepted against the old minimum with no word that the new 
   tab.click("Use the least flow")
   expect tab.value("Salt out") == "250.0" and tab.is_visible("Design accepted")
   expect tab.is_visible("Your entry for Salt minimum, “350.25”, was refused and hasn't been used.")
+}
+
+test "whatever is done next, the page still tells of an entry that it refused" {
+  (label, next) =
+    (each("Salt out", "Minimum pinch"), each("button", "field", "key", "example", "undo", "tab"))
+  tab = open_plain()
+  enter(tab, "Steam flow", "50")
+  tab.type(label, "1234")
+  match next {
+    "button" => tab.click("Use the least flow")
+    "field" => enter(tab, "Salt in", "560")
+    "key" => tab.press_in("Salt out handle", "up")
+    "example" => for target in ["Examples", "Factory steam, 20 bar"] { tab.click(target) }
+    "undo" => tab.click("Undo")
+    else => {
+      tab.press("enter")
+      enter(open_tab("/"), "Salt in", "560")
+    }
+  }
+
+  wait(3s)
+  expect tab.count(css(".toast"), showing: "1234") == 1
+}
+
+test "an entry that's corrected or withdrawn needs no notice" {
+  tab = open_plain()
+  enter(tab, "Salt out", "1234")
+  if each(true, false) { tab.press("escape") } else { enter(tab, "Salt out", "310") }
+  enter(tab, "Salt in", "560")
+  expect tab.count(css(".mistake, .toast")) == 0
 }
