@@ -78,6 +78,8 @@ if a number is out of range or its ends are out of order, and a saved list if it
   they are. The hours go by the exact flow.
 - A rejected design still shows its figures, in gray, but isn't run through the night.
 - A comma is a decimal mark. An entry with too many decimal places is refused, and not rounded.
+- A refused entry stays in its field, to be corrected. If the design changes first, the field goes
+  back to the number in use, and a notice says that the entry wasn't used.
 - A link that's been cut short is refused. So its last number, the minimum pinch, has to be written
   with its decimal place.
 - Each number has a range, such as 0 to 900 °C, which its field gives if an entry is outside it.

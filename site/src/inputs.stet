@@ -62,11 +62,17 @@ view Field(setting: Setting) {
   var mistake: Mistake? = none
   live in_use = setting.format(setting.value_in(workbench.design))
 
-  // Once the design has changed, the reason may no longer be true.
+  // Once the design has changed, the reason may no longer be true. But the click that changed it
+  // may be the one that ended the entry, before anyone could read that it was refused.
   task forget_mistake {
     restart on workbench.design
 
-    @mistake = none
+    refused = @mistake.take() else return
+    toasts.show(
+      "Your entry for {setting.label}, “{refused.typed}”, was refused and hasn't been used.",
+      kind: :warning,
+      duration: 10s,
+    )
   }
 
   fn enter(typed: Str) {
