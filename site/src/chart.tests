@@ -141,3 +141,9 @@ test "the graph, the close-up and the plant mark a narrow pinch, and not cold sa
     expect tab.count(css("{place} .too-narrow")) == 1
   }
 }
+
+test "a wide minimum pinch's band stays on the graph" {
+  tab = open_plain()
+  enter(tab, "Minimum pinch", "200")
+  expect tab.bounding_box(css(".plot .keep-out")).y >= tab.bounding_box(css(".plot")).y
+}
