@@ -1,12 +1,24 @@
 // Where things go on the graph, in percent from its top left corner.
 import ./design { Design }
-import ./heat { Corner, heat_up_to, total_heat }
+import ./heat { Corner, heat_up_to, total_heat, water_at }
 
 // The temperatures at the bottom and top of the graph, in °C.
 pub data Axis { low: Int, high: Int } where low < high
 
+// Whether both curves are on the graph, and so is the band that the salt has to stay out of.
+spec fn holds(axis: Axis, design: Design) -> Bool {
+  10 * axis.low <= design.salt_out.units
+    and design.salt_in.units <= 10 * axis.high
+    and every corner: Corner {
+      10 * axis.low <= water_at(design, corner).units
+        and water_at(design, corner).units + design.minimum_pinch.units <= 10 * axis.high
+    }
+}
+
 // An axis that holds both curves, with room for the labels at their ends.
 pub fn Axis.around(design: Design) -> Axis {
+  claim holds(result, design) and design.salt_minimum.units <= 10 * result.high
+
   low = coldest(design)
   high = max(hottest(design), design.salt_minimum.to_int(:ceiling))
   margin = max((high - low) / 8, 10)
@@ -15,6 +27,8 @@ pub fn Axis.around(design: Design) -> Axis {
 
 // This axis, made just long enough to hold both curves.
 pub fn Axis.stretched_for(self, design: Design) -> Axis {
+  claim holds(result, design) and result.low <= @low and result.high >= @high
+
   Axis { low: min(@low, coldest(design)), high: max(@high, hottest(design)) }
 }
 
