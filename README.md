@@ -41,6 +41,7 @@ The balance is worked in exact fractions. These are **proved** for every design 
 | The least flow is accepted, and no other outlet temperature, in tenths of a degree, is accepted with less. If any is accepted, one is found. | least_flow.stet |
 | At night the hot tank empties at the salt's flow, to the tonne, and the town is lit for exactly the tank's hours. "Lit until" gives the minute in which it runs dry. A rejected design isn't run. | night.stet |
 | Dragging a ring changes only that temperature. Dragging the salt's line changes only its two ends, and keeps its flow. | drag.stet |
+| The graph's scale holds both curves and the minimum pinch's band. | axis.stet |
 | A number that's entered is used exactly if it's within its field's limits, and is otherwise refused. | entry.stet |
 | A new boiling point takes along an end of the water's curve only if it passes that end, and just that far. Apart from that, an entry changes no other number. | design.stet, setting.stet |
 | Choosing a pressure is like entering its boiling point and its latent heat. A higher pressure has a higher boiling point and less latent heat. | steam_table.stet |

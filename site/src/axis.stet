@@ -34,7 +34,9 @@ pub fn Axis.stretched_for(self, design: Design) -> Axis {
 
 fn coldest(design: Design) -> Int { min(design.salt_out, design.water_in).to_int(:floor) }
 
-fn hottest(design: Design) -> Int { max(design.salt_in, design.steam_out).to_int(:ceiling) }
+fn hottest(design: Design) -> Int {
+  max(design.salt_in, design.steam_out + design.minimum_pinch).to_int(:ceiling)
+}
 
 pub fn Axis.span(self) -> F64 { F64(@high - @low) }
 
@@ -48,10 +50,11 @@ pub fn Axis.ticks(self) -> List<Int> {
 }
 
 table tick_step(span: Int) -> Int {
-  0..=100   => 10
-  101..=250 => 25
-  251..=550 => 50
-  else      => 100
+  0..=100    => 10
+  101..=250  => 25
+  251..=550  => 50
+  551..=1150 => 100
+  else       => 200
 }
 
 pub fn x_of(design: Design, corner: Corner) -> F64 {
