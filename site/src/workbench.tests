@@ -1,4 +1,6 @@
+import json
 import test_tabs { open_tab }
+import ./samples { plain }
 import ./steps { enter, figures, open_plain, point_at, pull }
 
 with test_tabs
@@ -72,4 +74,12 @@ test "the keys undo and redo in order, and a new change leaves nothing to redo" 
 
   tab.reload()
   expect tab.value("Salt in") == "551.0"
+}
+
+test "a tab that was frozen doesn't put its old numbers back over newer ones" {
+  tab = open_plain()
+  tab.store(:local, "design", json.encode(Design { ..plain, salt_minimum: 280 }), is_heard: false)
+  enter(tab, "Salt in", "560")
+  tab.reload()
+  expect tab.value("Salt in") == "560.0" and tab.value("Salt minimum") == "280.0"
 }
