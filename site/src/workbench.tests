@@ -1,6 +1,6 @@
 import json
 import test_tabs { open_tab }
-import ./samples { plain }
+import ./samples { plain, uneven }
 import ./steps { enter, figures, open_plain, point_at, pull }
 
 with test_tabs
@@ -82,4 +82,31 @@ test "a tab that was frozen doesn't put its old numbers back over newer ones" {
   enter(tab, "Salt in", "560")
   tab.reload()
   expect tab.value("Salt in") == "560.0" and tab.value("Salt minimum") == "280.0"
+}
+
+type Step = entry | pressure | arrow | least_flow | undo | redo | drag
+
+// Another tab saves the uneven design just before the step. For a drag, that's before it's let go.
+fn saved_after(step: Step, is_heard: Bool) -> Text? {
+  tab = open_tab("/", browser: if is_heard { "awake" } else { "frozen" })
+  tab.store(:local, "design", json.encode(plain))
+  for key in ["up", "down", "up", "ctrl+z"] { tab.press_in("Water in handle", key) }
+  if step == :drag { pull(tab, 0.0, 300.0, 350.0) }
+  tab.store(:local, "design", json.encode(uneven), is_heard: is_heard)
+  match step {
+    :entry => enter(tab, "Salt in", "560")
+    :pressure => tab.type("Pressure", "40 bar")
+    :arrow => tab.press("up")
+    :least_flow => tab.click("Use the least flow")
+    :undo => tab.press("ctrl+z")
+    :redo => tab.press("ctrl+shift+z")
+    :drag => tab.pointer_up()
+  }
+
+  tab.stored(:local, "design")
+}
+
+test "a step saves the same design, whether or not the tab heard of another's work" (step: Step) {
+  set_time_limit(120s)
+  expect saved_after(step, false) == saved_after(step, true)
 }
