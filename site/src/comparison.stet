@@ -107,7 +107,7 @@ view Actions(row: Row) {
     aria-label="Open design {row.number}"
     disabled={row.design == workbench.design}
     on.click={
-      workbench.change_to(row.design)
+      workbench.open(row.design)
       Window.scroll_into_view("handles")
     }
   >

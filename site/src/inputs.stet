@@ -35,7 +35,7 @@ view PressureField() {
     <span>"Pressure"</span>
     <select
       value={@current}
-      on.change={if value is some(chosen) { change_boiling(chosen.set_in(workbench.design)) }}
+      on.change={if value is some(chosen) { change(it => chosen.set_in(it)) }}
     >
       if @current is none { <option value="">"Your own data"</option> }
       for pressure in Pressure.all {
@@ -45,14 +45,19 @@ view PressureField() {
   </label>
 }
 
-fn change_boiling(next: Design) {
-  for end in [Setting.water_in, :steam_out] {
-    if end.value_in(next) != end.value_in(workbench.design) {
-      toasts.show("{end.label} moved with the boiling point, to {next.boiling_point} °C.")
+// Makes a change, and says so if a new boiling point takes an end along.
+fn change<E>(make: fn(Design) -> Design fails E) fails E {
+  workbench.change(current => {
+    next = make(current)
+    for end in [Setting.water_in, :steam_out] {
+      if next.boiling_point != current.boiling_point
+          and end.value_in(next) != end.value_in(current) {
+        toasts.show("{end.label} moved with the boiling point, to {next.boiling_point} °C.")
+      }
     }
-  }
 
-  workbench.change_to(next)
+    next
+  })
 }
 
 // An entry that was refused. It stays in its field, to be corrected.
@@ -76,13 +81,12 @@ view Field(setting: Setting) {
   }
 
   fn enter(typed: Str) {
-    next = entry.enter(workbench.design, setting, typed) catch refusal {
+    change(it => entry.enter(it, setting, typed)) catch refusal {
       @mistake = Mistake { typed, reason: refusal.reason }
       return
     }
 
     @mistake = none
-    if setting == :boiling_point { change_boiling(next) } else { workbench.change_to(next) }
   }
 
   <label class="field">

@@ -24,7 +24,7 @@ task open_link {
   match fields.read<Design>(texts) {
     // The minimum pinch comes last. In a link that's been cut short, its "15.0" could read as 1.
     some(design) if texts.get("minimum_pinch") == "{design.minimum_pinch}" =>
-      workbench.change_to(design)
+      workbench.open(design)
     else =>
       toasts.show("That link doesn't hold a whole design, so nothing has changed.", kind: :error)
   }

@@ -29,7 +29,7 @@ pub view Toolbar() {
     <menus.Menu class="ghost">
       view label() { "Examples" <Icon name={icons.chevron_down}/> }
       for example in Example.all {
-        <menus.MenuItem on.click={workbench.change_to(example.design)}>
+        <menus.MenuItem on.click={workbench.open(example.design)}>
           {example.title}
         </menus.MenuItem>
       }

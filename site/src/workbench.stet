@@ -20,22 +20,30 @@ pub live least_flow = with_least_flow(@design)
 pub live can_undo = @history.can_undo()
 pub live can_redo = @history.can_redo()
 
-pub fn change_to(next: Design) {
+// A tab that was frozen may not have heard of another's work. So a change is made to the newest
+// saved design, and isn't worked out from the one that this tab shows.
+pub fn change<E>(make: fn(Design) -> Design fails E) fails E {
+  @saved.read_again()
+  next = make(@design)
   @held = none
   if next == @saved.value { return }
   @history.record(@saved.value)
   @saved.set(next)
 }
 
+pub fn open(other: Design) { change(_ => other) }
+
 // In the middle of a drag, this takes back just the drag.
 pub fn step_back() {
   if @held is not none { return cancel_drag() }
+  @saved.read_again()
   var restored = copy @saved.value
   if @history.undo(edit restored) { @saved.set(restored) }
 }
 
 pub fn step_forward() {
   cancel_drag()
+  @saved.read_again()
   var restored = copy @saved.value
   if @history.redo(edit restored) { @saved.set(restored) }
 }
@@ -46,12 +54,10 @@ fn follow_other_tab() {
   @history.clear()
 }
 
-pub fn use_least_flow() {
-  if @least_flow is some(best) { change_to(best) }
-}
+pub fn use_least_flow() { change(it => with_least_flow(it) else it) }
 
 pub fn nudge(setting: Setting, step: Int) {
-  change_to(setting.set_in(@design, setting.value_in(@design) + step))
+  change(it => setting.set_in(it, setting.value_in(it) + step))
 }
 
 // The first pointer keeps its drag, and any other is ignored.
@@ -64,7 +70,7 @@ pub fn move_pointer(pointer: Int, y: F64, height: F64) {
 }
 
 pub fn let_go(pointer: Int) {
-  if @held?.pointer == pointer { change_to(@design) }
+  if @held?.pointer == pointer { change(dragged => dragged) }
 }
 
 pub fn cancel_drag() { @held = none }

@@ -37,6 +37,10 @@ test "the page still works when it can't save" {
   tab.set_storage_full(true)
   enter(tab, "Steam flow", "1000")
   expect figures(tab)[0] == "5000.0 kg/s"
+  enter(tab, "Salt out", "350")
+  expect figures(tab)[0] == "6250.0 kg/s"
+  tab.click("Undo")
+  expect figures(tab)[0] == "5000.0 kg/s"
 }
 
 test "neither a drag nor Undo erases what another tab does meanwhile" {
@@ -106,7 +110,8 @@ fn saved_after(step: Step, is_heard: Bool) -> Text? {
   tab.stored(:local, "design")
 }
 
-test "a step saves the same design, whether or not the tab heard of another's work" (step: Step) {
+test "a step saves the same design, whether or not the tab heard of another's work" {
   set_time_limit(120s)
+  step = Step.all[each(0..Step.all.size)]
   expect saved_after(step, false) == saved_after(step, true)
 }
