@@ -23,8 +23,7 @@ task open_link {
   texts = Map.of(Setting.all, it => (Text(it.name), router.query(it.name) else ""))
   match fields.read<Design>(texts) {
     // The minimum pinch comes last. In a link that's been cut short, its "15.0" could read as 1.
-    some(design) if texts.get("minimum_pinch") == "{design.minimum_pinch}" =>
-      workbench.open(design)
+    some(design) if texts.get("minimum_pinch") == "{design.minimum_pinch}" => workbench.open(design)
     else =>
       toasts.show("That link doesn't hold a whole design, so nothing has changed.", kind: :error)
   }

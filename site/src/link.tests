@@ -50,3 +50,14 @@ test "a link that's cut inside its last number isn't taken for a lower minimum p
   expect friend.value("Minimum pinch") == "15.0"
   expect friend.is_visible("That link doesn't hold a whole design, so nothing has changed.")
 }
+
+test "opening a friend's link in a new tab doesn't lose one's own design" {
+  query = copied_query()
+  own = open_tab("/", browser: "friend")
+  enter(own, "Salt in", "580")
+  open_tab("/?{query}", browser: "friend").close()
+  expect own.value("Salt in") == "550.0" and own.is_disabled("Undo")
+  own.click("Earlier designs")
+  own.click("Salt 580.0 → 320.0, water 245.0 → 520.0 °C, 711.4 kg/s")
+  expect own.value("Salt in") == "580.0"
+}
