@@ -21,7 +21,8 @@ Chromium.
 - **Salt out** snaps to the least flow that's allowed, and **Use the least flow** goes straight there.
 - **Run the night** drains the hot tank, and shows when the town's lights go out.
 - Keep accepted designs to compare them, or copy a link to one. Your work is saved in the browser,
-  and changes to the design can be undone.
+  and changes to the design can be undone until you reload or change it in another tab.
+- Opening a link, an example or a kept design puts the one that it replaces under **Earlier designs**.
 
 ## Its rules
 
@@ -46,6 +47,7 @@ The balance is worked in exact fractions. These are **proved** for every design 
 | A new boiling point takes along an end of the water's curve only if it passes that end, and just that far. Apart from that, an entry changes no other number. | design.stet, setting.stet |
 | Choosing a pressure is like entering its boiling point and its latent heat. A higher pressure has a higher boiling point and less latent heat. | steam_table.stet |
 | An accepted design can be kept, once, and a rejected one never is. Keeping or removing one leaves the others as they were, in order. | shortlist.stet |
+| A design that's added to the earlier ones is there, unless it's an example, and no other is lost. | earlier.stet |
 
 The proofs stop at these, which are **only tested**:
 

@@ -106,6 +106,8 @@ test "the page fits a phone" {
   tab.resize(360, 800)
   tab.click("Keep this design")
   expect not tab.overflows_horizontally(css("html"))
+  for target in ["Use the least flow", "Open design 1", "Earlier designs"] { tab.click(target) }
+  expect not tab.overflows_horizontally(css("[role=menu]"))
 }
 
 test "random use doesn't break the page" {

@@ -10,6 +10,7 @@ import ./pinch { pinch }
 import ./shortlist { Shortlist }
 import ./sizing { conductance }
 import ./verdict { is_accepted }
+import ./wording
 import ./workbench
 
 live kept = storage.slot("shortlist", Shortlist())
@@ -28,11 +29,9 @@ data Row {
 Row is Fields
 
 fn row_for(number: Int, design: Design) -> Row {
-  salt = "{design.salt_in} → {design.salt_out}"
-  water = "{design.water_in} → {design.steam_out}"
   Row {
     number,
-    summary: "{number}. Salt {salt}, water {water} °C",
+    summary: "{number}. {wording.ends(design)}",
     pinch: pinch(design),
     heat: duty(design).rounded(),
     flow: shown_flow(design),

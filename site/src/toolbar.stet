@@ -4,6 +4,7 @@ import widgets/menus
 import widgets/shortcuts
 import ./examples { Example }
 import ./link
+import ./wording
 import ./workbench
 
 type Shortcut = undo | redo
@@ -29,8 +30,14 @@ pub view Toolbar() {
     <menus.Menu class="ghost">
       view label() { "Examples" <Icon name={icons.chevron_down}/> }
       for example in Example.all {
-        <menus.MenuItem on.click={workbench.open(example.design)}>
-          {example.title}
+        <menus.MenuItem on.click={workbench.open(example.design)}>{example.title}</menus.MenuItem>
+      }
+    </menus.Menu>
+    <menus.Menu class="ghost" disabled={workbench.earlier_designs.is_empty()}>
+      view label() { "Earlier designs" <Icon name={icons.chevron_down}/> }
+      for i, design in workbench.earlier_designs key i {
+        <menus.MenuItem on.click={workbench.open(design)}>
+          <span class="summary">"{wording.ends(design)}, {wording.flow(design)}"</span>
         </menus.MenuItem>
       }
     </menus.Menu>

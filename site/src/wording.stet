@@ -12,6 +12,10 @@ pub table place(corner: Corner) -> Str {
   :hot_end        => "at the hot end"
 }
 
+pub fn ends(design: Design) -> Text {
+  "Salt {design.salt_in} → {design.salt_out}, water {design.water_in} → {design.steam_out} °C"
+}
+
 pub fn flow(design: Design) -> Text { "{shown_flow(design)} kg/s" }
 
 pub fn hours(design: Design) -> Text { "{shown_hours(design)} h" }

@@ -4,11 +4,13 @@ import extra/undo { History }
 import ./axis { Axis }
 import ./design { Design }
 import ./drag { Drag, Grip }
+import ./earlier { Earlier }
 import ./examples
 import ./least_flow { with_least_flow }
 import ./setting { Setting }
 
 live saved = storage.slot("design", examples.tower, on.outside_change: follow_other_tab())
+live replaced = storage.slot("earlier", Earlier())
 var history = History<Design>.new()
 
 // A drag is only a preview until it's let go, so there's nothing to restore if it's canceled.
@@ -17,6 +19,7 @@ var held: Drag? = none
 pub live design = @held?.design() else @saved.value
 pub live graph_axis = @held?.axis() else Axis.around(@design)
 pub live least_flow = with_least_flow(@design)
+pub live earlier_designs = @replaced.value.designs
 pub live can_undo = @history.can_undo()
 pub live can_redo = @history.can_redo()
 
@@ -31,7 +34,12 @@ pub fn change<E>(make: fn(Design) -> Design fails E) fails E {
   @saved.set(next)
 }
 
-pub fn open(other: Design) { change(_ => other) }
+pub fn open(other: Design) {
+  change(current => {
+    if current != other { @replaced.change(it => it.add(current)) }
+    other
+  })
+}
 
 // In the middle of a drag, this takes back just the drag.
 pub fn step_back() {

@@ -1,0 +1,2 @@
+/* A menu's items don't wrap, and these are wider than a phone. */
+.summary { white-space: normal; }
