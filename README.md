@@ -91,6 +91,6 @@ if a number is out of range or its ends are out of order, and a saved list if it
 
 ## Stet's parts
 
-The page uses the starter's look, icons, menus, toasts, shortcuts, extra/undo and extra/data_table.
-It leaves out extra/zoomable, since a drag there pans the picture and here it moves a temperature.
-A close-up follows the pinch instead.
+The page uses the starter's look, icons, menus, toasts, tooltips, shortcuts, extra/undo and
+extra/data_table. It leaves out extra/zoomable, since a drag there pans the picture and here it moves
+a temperature. A close-up follows the pinch instead.

@@ -1,4 +1,5 @@
 import widgets/toasts
+import widgets/tooltips
 import ./chart { Chart }
 import ./close_up { CloseUp }
 import ./comparison { Comparison }
@@ -34,5 +35,6 @@ view Page() {
       <Working design={workbench.design}/>
     </main>
     <toasts.ToastList/>
+    <tooltips.Tooltips/>
   </div>
 }

@@ -45,7 +45,7 @@ pub view Toolbar() {
     <button
       class="ghost icon"
       aria-label="Undo"
-      title="Undo"
+      data-tip="Undo"
       disabled={not workbench.can_undo}
       on.click={workbench.step_back()}
     >
@@ -54,7 +54,7 @@ pub view Toolbar() {
     <button
       class="ghost icon"
       aria-label="Redo"
-      title="Redo"
+      data-tip="Redo"
       disabled={not workbench.can_redo}
       on.click={workbench.step_forward()}
     >
