@@ -39,11 +39,11 @@ The balance is worked in exact fractions. These are **proved** for every design 
 | The exchangers' megawatts add up to the rounded total, and each is within 0.1 MW of its exact value. None is negative, and an idle exchanger has none. | shares.stet |
 | The pinch is the salt's temperature less the water's, and the curves are nowhere closer, even between the kinks. | pinch.stet |
 | A design is rejected exactly when its pinch or its salt is below the entered minimum. An accepted design's curves never touch. | verdict.stet |
-| The least flow is accepted, and no other outlet temperature, in tenths of a degree, is accepted with less. If any is accepted, one is found. | least_flow.stet |
+| The least flow is accepted, and no other outlet temperature, in tenths of a degree, is accepted with less. If any is accepted, one is found. The advice gives its flow and its hours. | least_flow.stet, wording.stet |
 | At night the hot tank empties at the salt's flow, to the tonne, and the town is lit for exactly the tank's hours. "Lit until" gives the minute in which it runs dry. A rejected design isn't run. | night.stet |
 | Dragging a ring changes only that temperature. Dragging the salt's line changes only its two ends, and keeps its flow. | drag.stet |
 | The graph's scale holds both curves and the minimum pinch's band. | axis.stet |
-| A number that's entered is used exactly if it's within its field's limits, and is otherwise refused. | entry.stet |
+| A number that's entered is used exactly if it's within its field's limits, and is otherwise refused. The limits rule out nothing that a design can hold. | entry.stet, setting.stet |
 | A new boiling point takes along an end of the water's curve only if it passes that end, and just that far. Apart from that, an entry changes no other number. | design.stet, setting.stet |
 | Choosing a pressure is like entering its boiling point and its latent heat. A higher pressure has a higher boiling point and less latent heat. | steam_table.stet |
 | An accepted design can be kept, once, and a rejected one never is. Keeping or removing one leaves the others as they were, in order. | shortlist.stet |
@@ -59,12 +59,13 @@ The proofs stop at these, which are **only tested**:
   not the style sheet.
 - Turning a pointer's travel into degrees, the snap to the least flow, reading a typed number, each
   field's range, and writing a minute as a time of day.
-- Undo, saving, links and two tabs at once.
+- Undo, saving, links, two tabs at once, and that a design that's replaced is added to the earlier ones.
 - The exchangers' size (UA).
 - The boiling data's values. They agree with equations for saturated water, to the nearest 0.1 K and
   within 0.4 kJ/kg.
-- That dragging, entering and keeping never panic. Their proofs are about calls that return. The
-  balance, the shares, the pinch, the verdict, the least flow and the night are proved not to.
+- That dragging, scaling the graph and adding an earlier design never panic. Their proofs are about
+  calls that return. The balance, the shares, the pinch, the verdict, the least flow, the night,
+  entering and keeping are proved not to.
 
 What comes from a link or from the browser's storage is **checked at run time**. A design is refused
 if a number is out of range or its ends are out of order, and a saved list if it has a rejected design.

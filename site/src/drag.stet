@@ -65,6 +65,11 @@ fn shift_salt(design: Design, wanted: Tenths) -> Design {
   // The line keeps its slope, and so the salt keeps its flow.
   claim result.salt_in - result.salt_out == design.salt_in - design.salt_out
 
+  // It moves as far as it's pulled, unless an end meets the edge of its range on the way.
+  spec moved = result.salt_out.units - design.salt_out.units
+  claim moved <= wanted.units or result.salt_out == 0
+  claim moved >= wanted.units or result.salt_in == 900
+
   shift = wanted.clamp(-design.salt_out, Tenths.units(Setting.salt_in.highest) - design.salt_in)
   Design { ..design, salt_in: design.salt_in + shift, salt_out: design.salt_out + shift }
 }

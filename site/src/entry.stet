@@ -2,6 +2,8 @@
 import ./design { Design, Thousandths }
 import ./setting { Setting }
 
+must not panic
+
 pub data Refusal { reason: Text }
 
 pub fn enter(design: Design, setting: Setting, typed: Str) -> Design fails Refusal {
@@ -27,6 +29,8 @@ pub fn enter(design: Design, setting: Setting, typed: Str) -> Design fails Refus
 // A comma is a decimal mark, as it is in Morocco. Extra places are refused even if they're zeros,
 // so that "18,000" tonnes is never taken for 18.
 fn read_number(typed: Str, places: u8) -> Int? {
+  require places <= 3
+
   text = typed.trim().replace(",", ".")
   (_, fraction) = text.cut('.')
   if fraction is some(digits) and digits.size > places { return none }

@@ -68,6 +68,12 @@ pub fn outlook(design: Design) -> Text {
     result.ends_with("{clock(minute)}.")
   }
 
+  claim if is_accepted(design) and runs_dry(design) is none {
+    result.ends_with(" lasts past sunrise at {clock(length)}.")
+  }
+
+  claim is_accepted(design) or result.starts_with("This design is rejected")
+
   if not is_accepted(design) { return "This design is rejected, so the pumps stay off." }
   start = "From sunset at {clock(0)}, the hot tank"
   match runs_dry(design) {

@@ -81,6 +81,15 @@ pub fn Setting.set_in(self, design: Design, wanted: Int) -> Design {
   }
 }
 
+// The limits refuse nothing that a design can hold, and a design has no number without a setting.
+pub proof fn any_design_is_reached(from: Design, to: Design, setting: Setting) {
+  require every other: Setting {
+    other == setting or other.value_in(from) == other.value_in(to)
+  }
+
+  claim setting.set_in(from, setting.value_in(to)) == to
+}
+
 // Writes a value with this setting's decimal places.
 pub fn Setting.format(self, value: Int) -> Text {
   match @places {

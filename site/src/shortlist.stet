@@ -3,6 +3,8 @@ import json { Json }
 import ./design { Design }
 import ./verdict { is_accepted }
 
+must not panic
+
 // A rejected design is never kept.
 pub type Shortlist { pub readonly designs: List<Design> }
   claim @designs.all(design => is_accepted(design))

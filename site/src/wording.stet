@@ -23,6 +23,7 @@ pub fn hours(design: Design) -> Text { "{shown_hours(design)} h" }
 // A sentence for each rule that the design breaks.
 pub fn faults(design: Design) -> List<Text> {
   claim result.is_empty() == is_accepted(design)
+  claim (result.size == 2) == (is_pinch_too_narrow(design) and is_salt_too_cold(design))
 
   var found = List<Text>()
   if is_pinch_too_narrow(design) { found.push(pinch_fault(design)) }
@@ -41,6 +42,11 @@ fn pinch_fault(design: Design) -> Text {
 
 // How the design stands against the least flow, and what sets that limit.
 pub fn advice(design: Design) -> Text {
+  // The flow and the hours that it gives are the proved figures of the design with the least flow.
+  claim if with_least_flow(design) is some(least) and least != design {
+    result.ends_with(" {shown_flow(least)} kg/s, which would last {shown_hours(least)} h.")
+  }
+
   best = with_least_flow(design)
     else return "No flow is enough. The salt must arrive at {coolest_inlet(design)} °C or more."
   limit = if best.salt_out == design.salt_minimum { "salt's minimum" } else { "pinch" }
