@@ -59,7 +59,4 @@ proof fn more_salt_cools_less(salt: Int, steam: Int, fall: Int, room: Int, part:
   require salt * fall >= steam * total
   require room * total >= fall * part
   claim salt * room >= steam * part
-
-  prove room >= 0
-  prove salt * fall * room >= steam * total * room >= steam * fall * part
 }
