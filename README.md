@@ -70,6 +70,17 @@ The proofs stop at these, which are **only tested**:
 What comes from a link or from the browser's storage is **checked at run time**. A design is refused
 if a number is out of range or its ends are out of order, and a saved list if it has a rejected design.
 
+## Questions for the owner
+
+- Should a pressure fill in the heat capacities too? It leaves them, so until they're entered again,
+  the verdict rests on those of the old pressure.
+- Should boiling data that water can't have be refused, such as a boiling point above 374 °C? They're
+  taken as the engineer's own.
+- Is the page for rigs as well as plants? Flows have one decimal place, so 0.42 kg/s shows as 0.5, and
+  pumping 0.5 would empty the tank a sixth sooner than the hours say.
+- Should the lists show more of a design? Two that differ only in a minimum look alike.
+- Should Earlier designs be limited, or have a way to clear it? It only grows.
+
 ## Where the brief was silent
 
 - The pinch is the smallest gap anywhere, so it may be at either end as well as where boiling starts.
@@ -84,8 +95,8 @@ if a number is out of range or its ends are out of order, and a saved list if it
 - A comma is a decimal mark. An entry with too many decimal places is refused, and not rounded.
 - A refused entry stays in its field, to be corrected. If the design changes first, the field goes
   back to the number in use, and a notice says that the entry wasn't used.
-- A link that's been cut short is refused. So its last number, the minimum pinch, has to be written
-  with its decimal place.
+- A copied link that's been cut short is refused. So its last number, the minimum pinch, has to be
+  written with its decimal place. In a link that's written in another order, a cut can go unnoticed.
 - Each number has a range, such as 0 to 900 °C, which its field gives if an entry is outside it.
 - The examples aren't any real plant's data. The boiling data were written from memory of the steam
   tables, and so were the equations that test them. Check them before you rely on them.
