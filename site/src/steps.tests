@@ -23,6 +23,8 @@ pub fn figures(tab: BrowserTab) -> List<Text> { tab.texts(css(".figures .value")
 
 pub fn verdict(tab: BrowserTab) -> List<Text> { tab.texts(css(".verdict h2, .verdict p")) }
 
+pub fn cautions_shown(tab: BrowserTab) -> List<Text> { tab.texts(css(".results .caution p")) }
+
 // Presses on the plain design's graph, at `across` of its width, and moves from one temperature to
 // another. The button stays down.
 pub fn pull(tab: BrowserTab, across: F64, from: F64, to: F64) {
