@@ -2,17 +2,11 @@ import json
 import test_tabs { css, open_tab, role }
 import ./examples { Example }
 import ./samples { plain, uneven }
-import ./steps { enter, figures, open_on }
+import ./steps { copy_query, enter, figures, open_on }
 
 with test_tabs
 
-fn copied_query(design: Design = plain) -> Text {
-  tab = open_on(design)
-  tab.click("Copy link")
-  address = tab.copied() else panic("nothing was copied")
-  expect address.starts_with("http")
-  address.cut('?').1 else panic("the link has no query")
-}
+fn copied_query(design: Design = plain) -> Text { copy_query(open_on(design)) }
 
 test "a link opens the same design in another browser, and only once" {
   friend = open_tab("/?{copied_query()}", browser: "friend")

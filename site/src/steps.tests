@@ -2,6 +2,7 @@
 import json
 import test_tabs { BrowserTab, css, open_tab }
 import ./design { Design }
+import ./examples { Example }
 import ./samples { plain, uneven }
 
 pub fn enter(tab: BrowserTab, label: Str, text: Str) {
@@ -24,6 +25,18 @@ pub fn figures(tab: BrowserTab) -> List<Text> { tab.texts(css(".figures .value")
 pub fn verdict(tab: BrowserTab) -> List<Text> { tab.texts(css(".verdict h2, .verdict p")) }
 
 pub fn cautions_shown(tab: BrowserTab) -> List<Text> { tab.texts(css(".results .caution p")) }
+
+pub fn open_example(tab: BrowserTab, example: Example) {
+  tab.click("Examples")
+  tab.click(example.title)
+}
+
+pub fn copy_query(tab: BrowserTab) -> Text {
+  tab.click("Copy link")
+  address = tab.copied() else panic("nothing was copied")
+  expect address.starts_with("http")
+  address.cut('?').1 else panic("the link has no query")
+}
 
 // Presses on the plain design's graph, at `across` of its width, and moves from one temperature to
 // another. The button stays down.
