@@ -24,6 +24,19 @@ Chromium.
   and changes to the design can be undone until you reload or change it in another tab.
 - Opening a link, an example or a kept design puts the one that it replaces under **Earlier designs**.
 
+## Cautions
+
+A caution beside the verdict says that it rests on doubtful data. It changes no figure and no verdict,
+and an accepted design can still be kept and run.
+
+- The water's and the steam's heat capacity each belong to the boiling point at which they were last
+  entered or confirmed. At any other, that capacity is in doubt, and its field is marked. Enter it
+  again, even as the same number, or press **They're still right** to confirm both.
+- Doubt is part of the design, so it's saved, undone, linked to and listed with it. Examples have
+  none, and nor do links and saved work that don't mention any.
+- Moving only an end temperature raises no doubt, though a capacity is a mean over its range. After a
+  long move, check it yourself.
+
 ## Its rules
 
 The balance is worked in exact fractions. These are **proved** for every design that can be entered.
@@ -72,8 +85,6 @@ if a number is out of range or its ends are out of order, and a saved list if it
 
 ## Questions for the owner
 
-- Should a pressure fill in the heat capacities too? It leaves them, so until they're entered again,
-  the verdict rests on those of the old pressure.
 - Should boiling data that water can't have be refused, such as a boiling point above 374 °C? They're
   taken as the engineer's own.
 - Is the page for rigs as well as plants? Flows have one decimal place, so 0.42 kg/s shows as 0.5, and

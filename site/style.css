@@ -11,6 +11,7 @@
   --salt-line: light-dark(#e07410, #ffa94d);
   --water: light-dark(#2748c4, #8fa9ff);
   --good: light-dark(#0f7350, #5cd6a4);
+  --caution: light-dark(#835700, #f2c94c);
   --bad: light-dark(#c01a3e, #ff8098);
 }
 

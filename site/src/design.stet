@@ -34,22 +34,69 @@ pub data Design {
   steam_capacity: HeatCapacity,
   steam_flow: Flow,
   minimum_pinch: Kelvin,
+
+  // The boiling point that each heat capacity belongs to. It's none exactly when that's the
+  // design's own, so that equal designs compare as equal.
+  water_capacity_for: Celsius? = none,
+  steam_capacity_for: Celsius? = none,
 } where salt_out < salt_in and water_in <= boiling_point <= steam_out
+  and water_capacity_for != boiling_point and steam_capacity_for != boiling_point
 
 pub Design is Json
 pub Design is Fields
+
+// The heat capacities that depend on the pressure, which the salt's doesn't.
+pub type Capacity = water | steam
+
+// The boiling point at which this capacity was last entered or confirmed.
+pub fn Capacity.belongs_to(self, design: Design) -> Celsius {
+  match self {
+    :water => design.water_capacity_for else design.boiling_point
+    :steam => design.steam_capacity_for else design.boiling_point
+  }
+}
+
+pub fn Capacity.is_in_doubt(self, design: Design) -> Bool {
+  @belongs_to(design) != design.boiling_point
+}
+
+pub fn Design.tying(self, capacity: Capacity, boiling_point: Celsius) -> Design {
+  claim every other: Capacity {
+    other.belongs_to(result) == if other == capacity { boiling_point } else { other.belongs_to(self) }
+  }
+
+  claim result.confirmed() == @confirmed()
+
+  elsewhere: Celsius? = if boiling_point == @boiling_point { none } else { boiling_point }
+  match capacity {
+    :water => Design { ..self, water_capacity_for: elsewhere }
+    :steam => Design { ..self, steam_capacity_for: elsewhere }
+  }
+}
+
+// The same numbers, with nothing in doubt.
+pub fn Design.confirmed(self) -> Design {
+  claim every capacity: Capacity { capacity.belongs_to(result) == @boiling_point }
+
+  Design { ..self, water_capacity_for: none, steam_capacity_for: none }
+}
 
 // The water's two ends move with the boiling point if it would pass them.
 pub fn Design.boiling_at(self, boiling_point: Celsius) -> Design {
   claim result.water_in == if boiling_point < @water_in { boiling_point } else { @water_in }
   claim result.steam_out == if boiling_point > @steam_out { boiling_point } else { @steam_out }
-  claim result
-    == Design { ..self, boiling_point, water_in: result.water_in, steam_out: result.steam_out }
+  claim result.confirmed()
+    == Design { ..@confirmed(), boiling_point, water_in: result.water_in, steam_out: result.steam_out }
 
-  Design {
-    ..self,
+  // No capacity is taken to be right for the new boiling point just because it was for the old.
+  claim every capacity: Capacity { capacity.belongs_to(result) == capacity.belongs_to(self) }
+
+  moved = Design {
+    ..@confirmed(),
     boiling_point,
     water_in: min(@water_in, boiling_point),
     steam_out: max(@steam_out, boiling_point),
   }
+
+  moved.tying(:water, Capacity.water.belongs_to(self)).tying(:steam, Capacity.steam.belongs_to(self))
 }

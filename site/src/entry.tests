@@ -64,14 +64,29 @@ test "a refusal says what's allowed" {
 }
 
 test "the boiling point carries an end that it passes" {
-  expect enter(plain, :boiling_point, "180")
-    == Design { ..plain, boiling_point: 180, water_in: 180 }
-  expect enter(plain, :boiling_point, "470")
-    == Design { ..plain, boiling_point: 470, steam_out: 470 }
+  expect enter(plain, :boiling_point, "180") == Design {
+    ..plain,
+    boiling_point: 180,
+    water_in: 180,
+    water_capacity_for: 300,
+    steam_capacity_for: 300,
+  }
+
+  expect enter(plain, :boiling_point, "470") == Design {
+    ..plain,
+    boiling_point: 470,
+    steam_out: 470,
+    water_capacity_for: 300,
+    steam_capacity_for: 300,
+  }
 }
 
 test "what a field shows reads back the same" (design: Design, setting: Setting) {
-  expect enter(design, setting, setting.format(setting.value_in(design))) == design
+  expect enter(design, setting, setting.format(setting.value_in(design))) == match setting {
+    :water_capacity => Design { ..design, water_capacity_for: none }
+    :steam_capacity => Design { ..design, steam_capacity_for: none }
+    else => design
+  }
 }
 
 test "any text is either refused with a reason, or taken as the number that it spells" (

@@ -22,3 +22,5 @@ input { text-align: right; }
 .field > select { grid-column: span 2; align-items: center; }
 .unit { color: var(--muted-foreground); font-size: 0.75rem; }
 .mistake { color: var(--bad); font-size: 0.8rem; }
+.doubted input { border: 2px dashed var(--caution); }
+.doubt { display: flex; align-items: center; gap: 0.3rem; margin-top: -0.2rem; color: var(--caution); font-size: 0.8rem; }

@@ -1,8 +1,9 @@
 // The fields for a design's numbers.
+import icons { Icon }
 import widgets/toasts
-import ./design { Design }
+import ./design { Capacity, Design }
 import ./entry
-import ./setting { Setting }
+import ./setting { Setting, setting_for }
 import ./steam_table { Pressure, pressure_of }
 import ./workbench
 
@@ -65,7 +66,10 @@ data Mistake { typed: Text, reason: Text }
 
 view Field(setting: Setting) {
   var mistake: Mistake? = none
+  var has_typed = false
   live in_use = setting.format(setting.value_in(workbench.design))
+  live capacity = Capacity.all.first_where(it => setting_for(it) == setting)
+  live is_in_doubt = @capacity?.is_in_doubt(workbench.design) else false
 
   // Once the design has changed, the reason may no longer be true. But the click that changed it
   // may be the one that ended the entry, before anyone could read that it was refused.
@@ -81,7 +85,14 @@ view Field(setting: Setting) {
   }
 
   fn enter(typed: Str) {
-    change(it => entry.enter(it, setting, typed)) catch refusal {
+    @has_typed = false
+
+    // A capacity is entered for the boiling point on the screen, even in a tab that was frozen.
+    shown = workbench.design.boiling_point
+    change(newest => {
+      next = entry.enter(newest, setting, typed)
+      if @capacity is some(capacity) { next.tying(capacity, shown) } else { next }
+    }) catch refusal {
       @mistake = Mistake { typed, reason: refusal.reason }
       return
     }
@@ -89,20 +100,33 @@ view Field(setting: Setting) {
     @mistake = none
   }
 
-  <label class="field">
+  // Typing the same capacity again is an entry too, though a browser reports no change.
+  fn enter_if_retyped(typed: Str) {
+    if @is_in_doubt and @has_typed and typed == @in_use { enter(typed) }
+  }
+
+  // If the input itself had on.input, its value would be put back after each key.
+  <label class="field" class.doubted={@is_in_doubt} on.input={@has_typed = true}>
     <span>{setting.label}</span>
     <input
       inputmode="decimal"
       autocomplete="off"
       aria-label={setting.label}
       aria-invalid={@mistake is not none}
-      aria-describedby="unit-{setting.name} mistake-{setting.name}"
+      aria-describedby="unit-{setting.name} doubt-{setting.name} mistake-{setting.name}"
       value={@mistake?.typed else @in_use}
       on.change={enter(value)}
-      on.keydown.escape={@mistake = none}
+      on.keydown.enter={enter_if_retyped(value)}
+      on.blur={enter_if_retyped(value)}
+      on.keydown.escape={(@mistake, @has_typed) = (none, false)}
     />
     <span class="unit" id="unit-{setting.name}">{setting.unit}</span>
   </label>
+  if @is_in_doubt {
+    <p class="doubt" id="doubt-{setting.name}">
+      <Icon name={icons.triangle_alert}/>"In doubt at this boiling point"
+    </p>
+  }
   if @mistake is some(mistake) {
     <p class="mistake" id="mistake-{setting.name}" role="alert">
       "{mistake.reason} Still using {@in_use}."

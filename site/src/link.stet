@@ -3,15 +3,14 @@ import browser
 import fields
 import router
 import widgets/toasts
-import ./design { Design }
+import ./design { Capacity, Celsius, Design, Tenths }
 import ./setting { Setting }
 import ./workbench
 
 pub action copy_link() {
   skip if running
 
-  pairs = Setting.all.map(it => "{it.name}={it.format(it.value_in(workbench.design))}")
-  if await Clipboard.write("{window.origin}/?{pairs.join("&")}") {
+  if await Clipboard.write("{window.origin}/?{query_for(workbench.design)}") {
     toasts.show("Copied a link to this design.", kind: :success)
   } else {
     toasts.show("This browser wouldn't copy the link.", kind: :error)
@@ -20,14 +19,44 @@ pub action copy_link() {
 
 task open_link {
   if not Setting.all.any(it => router.query(it.name) is not none) { return }
-  texts = Map.of(Setting.all, it => (Text(it.name), router.query(it.name) else ""))
-  match fields.read<Design>(texts) {
-    // The minimum pinch comes last. In a link that's been cut short, its "15.0" could read as 1.
-    some(design) if texts.get("minimum_pinch") == "{design.minimum_pinch}" => workbench.open(design)
-    else =>
+  var query = Map<Text, Text>()
+  for key in Setting.all.map(it => Text(it.name)) + Capacity.all.map(doubt_key) {
+    query[key] = router.query(key) else continue
+  }
+
+  match design_in(query) {
+    some(design) => workbench.open(design)
+    none =>
       toasts.show("That link doesn't hold a whole design, so nothing has changed.", kind: :error)
   }
 
   // If the query stayed, a reload would put the link's design back over any later work.
   router.replace("/")
+}
+
+fn doubt_key(capacity: Capacity) -> Text { "{capacity.name}_capacity_for" }
+
+fn query_for(design: Design) -> Text {
+  var pairs = Setting.all.map(it => "{it.name}={it.format(it.value_in(design))}")
+
+  // A link needn't have a doubt. If one came last, it could be cut off and never be missed.
+  for capacity in Capacity.all.filter(it => it.is_in_doubt(design)) {
+    pairs.insert(pairs.size - 1, "{doubt_key(capacity)}={capacity.belongs_to(design)}")
+  }
+
+  pairs.join("&")
+}
+
+fn design_in(query: Map<Text, Text>) -> Design? {
+  texts = Map.of(Setting.all, it => (Text(it.name), Text(query.get(it.name) else "")))
+  var design = try fields.read<Design>(texts)
+
+  // The minimum pinch comes last. In a link that's been cut short, its "15.0" could read as 1.
+  if texts.get("minimum_pinch") != "{design.minimum_pinch}" { return none }
+  for capacity in Capacity.all {
+    text = query.get(doubt_key(capacity)) else continue
+    design = design.tying(capacity, try Celsius.of(try Tenths.read(text)))
+  }
+
+  design
 }

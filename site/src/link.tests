@@ -2,7 +2,7 @@ import json
 import test_tabs { css, open_tab, role }
 import ./examples { Example }
 import ./samples { plain, uneven }
-import ./steps { copy_query, enter, figures, open_on }
+import ./steps { cautions_shown, copy_query, enter, figures, open_on }
 
 with test_tabs
 
@@ -44,6 +44,43 @@ test "a link that's cut inside its last number isn't taken for a lower minimum p
   friend = open_tab("/?{query.first_bytes(query.size - each(1..=4))}", browser: "friend")
   expect friend.value("Minimum pinch") == "15.0"
   expect friend.is_visible("That link doesn't hold a whole design, so nothing has changed.")
+}
+
+const doubted = Design { ..uneven, water_capacity_for: 275.6, steam_capacity_for: 0 }
+
+test "a link carries the boiling point that each capacity belongs to" {
+  design = each(doubted, Design { ..doubted, water_capacity_for: none })
+  friend = open_tab("/?{copied_query(design)}", browser: "friend")
+  expect friend.stored(:local, "design") == json.encode(design)
+}
+
+fn read_back(query: Str) -> Design? {
+  design_in(
+    Map.of(query.split('&').list(), it => (Text(it.cut('=').0), Text(it.cut('=').1 else "")))
+  )
+}
+
+test "any design's link reads back whole, and is refused wherever it's cut" (design: Design) {
+  query = query_for(design)
+  expect read_back(query) == design
+  for size in 0..query.size { expect read_back(query.first_bytes(size)) is none }
+}
+
+test "a doubt that can't be read isn't taken for no doubt" {
+  query = copied_query(doubted).replace("275.6", each("", "hot", "900.1", "304.24"))
+  friend = open_tab("/?{query}", browser: "friend")
+  expect friend.is_visible("That link doesn't hold a whole design, so nothing has changed.")
+}
+
+test "a link from before there was doubt opens with none" {
+  tab = open_tab("/")
+  tab.type("Pressure", "160 bar")
+  tab.visit(
+    "/?salt_in=565.0&salt_out=320.0&salt_capacity=1.520&salt_minimum=270.0&hot_tank=18000"
+      + "&water_in=245.0&boiling_point=347.4&steam_out=520.0&water_capacity=5.390"
+      + "&latent_heat=931.1&steam_capacity=3.680&steam_flow=120.0&minimum_pinch=15.0"
+  )
+  expect figures(tab)[0] == "682.6 kg/s" and cautions_shown(tab).is_empty()
 }
 
 test "opening a friend's link in a new tab doesn't lose one's own design" {

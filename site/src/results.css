@@ -10,6 +10,19 @@
 .verdict.rejected { --tone: var(--bad); }
 .verdict h2 { display: flex; align-items: center; gap: 0.45rem; margin-bottom: 0.2rem; color: var(--tone); }
 
+.caution {
+  display: grid;
+  gap: 0.3rem;
+  margin-top: 0.5rem;
+  padding: 0.6rem 0.85rem 0.7rem;
+  border: 1px solid var(--caution);
+  border-radius: 0.6rem;
+  background: color-mix(in srgb, var(--caution) 10%, var(--paper));
+  font-size: 0.85rem;
+}
+.caution h3 { display: flex; align-items: center; gap: 0.45rem; margin: 0; color: var(--caution); font-size: 1.05rem; }
+.caution button { border: 1px solid var(--rule); background: var(--paper); }
+
 .figures { display: grid; grid-template-columns: 1fr 1fr; gap: 0.8rem 0.5rem; }
 .figures div { display: block; min-width: 0; }
 dt, .note { color: var(--muted-foreground); font-size: 0.78rem; }

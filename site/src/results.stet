@@ -1,5 +1,6 @@
 // The verdict and the main figures.
 import icons { Icon }
+import ./caution { cautions }
 import ./design { Design }
 import ./heat { duty }
 import ./pinch { pinch, pinch_corner }
@@ -8,7 +9,10 @@ import ./wording
 import ./workbench
 
 pub view Results(design: Design) {
-  <Verdict design={design}/>
+  <div>
+    <Verdict design={design}/>
+    <Cautions design={design}/>
+  </div>
   <dl class="figures" class.void={not is_accepted(design)}>
     <Figure
       name="Salt flow"
@@ -51,6 +55,20 @@ view Verdict(design: Design) {
       <p>"The salt has {design.salt_out - design.salt_minimum} K to spare."</p>
     }
     for fault in wording.faults(design) { <p>{fault}</p> }
+  </div>
+}
+
+view Cautions(design: Design) {
+  <div aria-live="polite" tabindex="-1">
+    if not cautions(design).is_empty() {
+      <div class="caution">
+        <h3><Icon name={icons.triangle_alert}/>"Caution"</h3>
+        for i, caution in cautions(design) key i { <p>{caution.sentence()}</p> }
+        if design != design.confirmed() {
+          <button class="small" on.click={workbench.confirm_capacities()}>"They're still right"</button>
+        }
+      </div>
+    }
   </div>
 }
 

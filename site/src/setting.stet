@@ -1,5 +1,5 @@
 // A design's numbers by name, so that fields, handles and keys can all change them in one way.
-import ./design { Design, Tenths, Thousandths }
+import ./design { Capacity, Design, Tenths, Thousandths }
 
 must only panic explicitly
 
@@ -18,6 +18,11 @@ pub table Setting | label: Str            | unit: Str | places: u8 | lowest: Int
   steam_capacity  | "Steam heat capacity" | "kJ/kg·K" | 3          | 100         | 30_000
   steam_flow      | "Steam flow"          | "kg/s"    | 1          | 1           | 20_000
   minimum_pinch   | "Minimum pinch"       | "K"       | 1          | 1           | 2000
+}
+
+pub table setting_for(capacity: Capacity) -> Setting {
+  :water => :water_capacity
+  :steam => :steam_capacity
 }
 
 pub fn Setting.value_in(self, design: Design) -> Int {
@@ -62,6 +67,12 @@ pub fn Setting.set_in(self, design: Design, wanted: Int) -> Design {
 
   claim if self == :boiling_point { result == design.boiling_at(result.boiling_point) }
 
+  // Entering a capacity settles the doubt about it, and no other entry does.
+  claim every capacity: Capacity {
+    capacity.belongs_to(result)
+      == if self == setting_for(capacity) { design.boiling_point } else { capacity.belongs_to(design) }
+  }
+
   (lowest, highest) = @limits_in(design)
   value = wanted.clamp(lowest, highest)
   match self {
@@ -73,21 +84,26 @@ pub fn Setting.set_in(self, design: Design, wanted: Int) -> Design {
     :water_in => Design { ..design, water_in: Tenths.units(value) }
     :boiling_point => design.boiling_at(Tenths.units(value))
     :steam_out => Design { ..design, steam_out: Tenths.units(value) }
-    :water_capacity => Design { ..design, water_capacity: Thousandths.units(value) }
+    :water_capacity => Design { ..design, water_capacity: Thousandths.units(value), water_capacity_for: none }
     :latent_heat => Design { ..design, latent_heat: Tenths.units(value) }
-    :steam_capacity => Design { ..design, steam_capacity: Thousandths.units(value) }
+    :steam_capacity => Design { ..design, steam_capacity: Thousandths.units(value), steam_capacity_for: none }
     :steam_flow => Design { ..design, steam_flow: Tenths.units(value) }
     :minimum_pinch => Design { ..design, minimum_pinch: Tenths.units(value) }
   }
 }
 
-// The limits refuse nothing that a design can hold, and a design has no number without a setting.
+// The limits refuse nothing that a design can hold, and apart from its doubt, a design has no
+// number without a setting.
 pub proof fn any_design_is_reached(from: Design, to: Design, setting: Setting) {
   require every other: Setting {
     other == setting or other.value_in(from) == other.value_in(to)
   }
 
-  claim setting.set_in(from, setting.value_in(to)) == to
+  claim setting.set_in(from, setting.value_in(to)).confirmed() == to.confirmed()
+}
+
+pub proof fn confirming_changes_no_number(design: Design, setting: Setting) {
+  claim setting.value_in(design.confirmed()) == setting.value_in(design)
 }
 
 // Writes a value with this setting's decimal places.

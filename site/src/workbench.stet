@@ -64,6 +64,16 @@ fn follow_other_tab() {
 
 pub fn use_least_flow() { change(it => with_least_flow(it) else it) }
 
+// A tab that was frozen mustn't vouch for numbers that it never showed.
+pub fn confirm_capacities() {
+  shown = @design
+  vouched_for = [Setting.boiling_point, :water_capacity, :steam_capacity]
+  change(newest => {
+    was_shown = vouched_for.all(it => it.value_in(newest) == it.value_in(shown))
+    if was_shown { newest.confirmed() } else { newest }
+  })
+}
+
 pub fn nudge(setting: Setting, step: Int) {
   change(it => setting.set_in(it, setting.value_in(it) + step))
 }
