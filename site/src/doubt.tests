@@ -1,7 +1,7 @@
 // A heat capacity that belongs to another boiling point, as the page shows it.
 import json
 import random
-import test_tabs { BrowserTab, css, open_tab }
+import test_tabs { BrowserTab, css, open_blank_tab, open_tab }
 import ./design { Design }
 import ./examples { tower }
 import ./steps { cautions_shown, copy_query, enter, figures, open_example }
@@ -39,7 +39,7 @@ test "entering a capacity settles just that one" {
   enter(tab, "Water heat capacity", "5.73")
   expect cautions_shown(tab) == [doubt("Steam", "324.7")]
   expect marked_fields(tab) == ["Steam heat capacity"]
-  expect tab.texts(css(".doubted + .doubt")) == ["In doubt at this boiling point"]
+  expect tab.texts(css(".doubted > .doubt")) == ["In doubt at this boiling point"]
   enter(tab, "Steam heat capacity", "4.49")
   expect tab.count(css(".caution, .doubted, .doubt")) == 0 and tab.is_visible("Design rejected")
   expect figures(tab)[0] == "660.9 kg/s" and figures(tab)[2] == "13.7 K"
@@ -95,6 +95,31 @@ test "a design that's in doubt can be kept, and run through the night" {
   // 18,000 t at 682.5 kg/s lasts 7 hours and 19 minutes.
   expect tab.is_visible("From sunset at 19:00, the hot tank keeps the town lit until 02:19.")
   expect tab.is_visible("This design is kept") and cautions_shown(tab) == both("324.7")
+}
+
+fn push(tab: BrowserTab, has_touch: Bool, button: Str) {
+  if has_touch { tab.tap(button) } else { tab.click(button) }
+}
+
+test "a click isn't lost when it ends an entry, and a caution moves its button" {
+  set_time_limit(120s)
+  has_touch = each(false, true)
+  tab = open_blank_tab()
+  if has_touch { tab.add_touch_screen() }
+  tab.visit("/")
+  tab.resize(each(1400, 390), 4000)
+  tab.type("Boiling point", "330")
+  push(tab, has_touch, "Use the least flow")
+  expect tab.is_disabled("Use the least flow") and cautions_shown(tab) == both("324.7")
+  tab.type("Water heat capacity", "5.5")
+  push(tab, has_touch, "They're still right")
+  expect cautions_shown(tab).is_empty()
+  tab.type("Boiling point", "320")
+  push(tab, has_touch, "Keep this design")
+  expect tab.is_visible("This design is kept")
+  tab.type("Boiling point", "330")
+  push(tab, has_touch, "Run the night")
+  expect tab.is_visible("Pause")
 }
 
 test "work that was saved before there was doubt opens with none" {

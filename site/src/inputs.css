@@ -22,5 +22,8 @@ input { text-align: right; }
 .field > select { grid-column: span 2; align-items: center; }
 .unit { color: var(--muted-foreground); font-size: 0.75rem; }
 .mistake { color: var(--bad); font-size: 0.8rem; }
-.doubted input { border: 2px dashed var(--caution); }
-.doubt { display: flex; align-items: center; gap: 0.3rem; margin-top: -0.2rem; color: var(--caution); font-size: 0.8rem; }
+
+/* The mark lies inside its field, so that the fields below don't move under the pointer. */
+.doubted { position: relative; }
+.doubted input { border: 1px dashed var(--caution); background-color: color-mix(in srgb, var(--caution) 10%, var(--paper)); }
+.field > .doubt { position: absolute; grid-area: 1 / 2; display: flex; margin-left: 0.25rem; align-self: center; color: var(--caution); }

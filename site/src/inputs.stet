@@ -121,12 +121,12 @@ view Field(setting: Setting) {
       on.keydown.escape={(@mistake, @has_typed) = (none, false)}
     />
     <span class="unit" id="unit-{setting.name}">{setting.unit}</span>
+    if @is_in_doubt {
+      <span class="doubt" id="doubt-{setting.name}" data-tip="In doubt at this boiling point">
+        <Icon name={icons.triangle_alert}/><span class="sr-only">"In doubt at this boiling point"</span>
+      </span>
+    }
   </label>
-  if @is_in_doubt {
-    <p class="doubt" id="doubt-{setting.name}">
-      <Icon name={icons.triangle_alert}/>"In doubt at this boiling point"
-    </p>
-  }
   if @mistake is some(mistake) {
     <p class="mistake" id="mistake-{setting.name}" role="alert">
       "{mistake.reason} Still using {@in_use}."
