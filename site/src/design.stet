@@ -39,8 +39,11 @@ pub data Design {
   // design's own, so that equal designs compare as equal.
   water_capacity_for: Celsius? = none,
   steam_capacity_for: Celsius? = none,
-} where salt_out < salt_in and water_in <= boiling_point <= steam_out
-  and water_capacity_for != boiling_point and steam_capacity_for != boiling_point
+}
+  where salt_out < salt_in
+    and water_in <= boiling_point <= steam_out
+    and water_capacity_for != boiling_point
+    and steam_capacity_for != boiling_point
 
 pub Design is Json
 pub Design is Fields
@@ -62,7 +65,8 @@ pub fn Capacity.is_in_doubt(self, design: Design) -> Bool {
 
 pub fn Design.tying(self, capacity: Capacity, boiling_point: Celsius) -> Design {
   claim every other: Capacity {
-    other.belongs_to(result) == if other == capacity { boiling_point } else { other.belongs_to(self) }
+    other.belongs_to(result)
+      == if other == capacity { boiling_point } else { other.belongs_to(self) }
   }
 
   claim result.confirmed() == @confirmed()
@@ -85,8 +89,12 @@ pub fn Design.confirmed(self) -> Design {
 pub fn Design.boiling_at(self, boiling_point: Celsius) -> Design {
   claim result.water_in == if boiling_point < @water_in { boiling_point } else { @water_in }
   claim result.steam_out == if boiling_point > @steam_out { boiling_point } else { @steam_out }
-  claim result.confirmed()
-    == Design { ..@confirmed(), boiling_point, water_in: result.water_in, steam_out: result.steam_out }
+  claim result.confirmed() == Design {
+    ..@confirmed(),
+    boiling_point,
+    water_in: result.water_in,
+    steam_out: result.steam_out,
+  }
 
   // No capacity is taken to be right for the new boiling point just because it was for the old.
   claim every capacity: Capacity { capacity.belongs_to(result) == capacity.belongs_to(self) }
@@ -98,5 +106,7 @@ pub fn Design.boiling_at(self, boiling_point: Celsius) -> Design {
     steam_out: max(@steam_out, boiling_point),
   }
 
-  moved.tying(:water, Capacity.water.belongs_to(self)).tying(:steam, Capacity.steam.belongs_to(self))
+  moved
+    .tying(:water, Capacity.water.belongs_to(self))
+    .tying(:steam, Capacity.steam.belongs_to(self))
 }

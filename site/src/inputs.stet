@@ -123,7 +123,8 @@ view Field(setting: Setting) {
     <span class="unit" id="unit-{setting.name}">{setting.unit}</span>
     if @is_in_doubt {
       <span class="doubt" id="doubt-{setting.name}" data-tip="In doubt at this boiling point">
-        <Icon name={icons.triangle_alert}/><span class="sr-only">"In doubt at this boiling point"</span>
+        <Icon name={icons.triangle_alert}/>
+        <span class="sr-only">"In doubt at this boiling point"</span>
       </span>
     }
   </label>

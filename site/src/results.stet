@@ -65,7 +65,9 @@ view Cautions(design: Design) {
         <h3><Icon name={icons.triangle_alert}/>"Caution"</h3>
         for i, caution in cautions(design) key i { <p>{caution.sentence()}</p> }
         if design != design.confirmed() {
-          <button class="small" on.click={workbench.confirm_capacities()}>"They're still right"</button>
+          <button class="small" on.click={workbench.confirm_capacities()}>
+            "They're still right"
+          </button>
         }
       </div>
     }

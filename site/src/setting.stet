@@ -70,7 +70,11 @@ pub fn Setting.set_in(self, design: Design, wanted: Int) -> Design {
   // Entering a capacity settles the doubt about it, and no other entry does.
   claim every capacity: Capacity {
     capacity.belongs_to(result)
-      == if self == setting_for(capacity) { design.boiling_point } else { capacity.belongs_to(design) }
+      == if self == setting_for(capacity) {
+        design.boiling_point
+      } else {
+        capacity.belongs_to(design)
+      }
   }
 
   (lowest, highest) = @limits_in(design)
@@ -84,9 +88,17 @@ pub fn Setting.set_in(self, design: Design, wanted: Int) -> Design {
     :water_in => Design { ..design, water_in: Tenths.units(value) }
     :boiling_point => design.boiling_at(Tenths.units(value))
     :steam_out => Design { ..design, steam_out: Tenths.units(value) }
-    :water_capacity => Design { ..design, water_capacity: Thousandths.units(value), water_capacity_for: none }
+    :water_capacity => Design {
+      ..design,
+      water_capacity: Thousandths.units(value),
+      water_capacity_for: none,
+    }
     :latent_heat => Design { ..design, latent_heat: Tenths.units(value) }
-    :steam_capacity => Design { ..design, steam_capacity: Thousandths.units(value), steam_capacity_for: none }
+    :steam_capacity => Design {
+      ..design,
+      steam_capacity: Thousandths.units(value),
+      steam_capacity_for: none,
+    }
     :steam_flow => Design { ..design, steam_flow: Tenths.units(value) }
     :minimum_pinch => Design { ..design, minimum_pinch: Tenths.units(value) }
   }
