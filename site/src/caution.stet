@@ -18,6 +18,9 @@ pub fn cautions(design: Design) -> List<Caution> {
     }
   }
 
+  // No design goes without a word, unless its water can boil and its capacities are for that water.
+  claim result.is_empty() == (design.boiling_point <= 373.9 and design == design.confirmed())
+
   var found = List<Caution>()
   for capacity in [Capacity.water, :steam] {
     if capacity.is_in_doubt(design) { found.push(:doubt(capacity, capacity.belongs_to(design))) }
