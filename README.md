@@ -36,6 +36,8 @@ and an accepted design can still be kept and run.
   none, and nor do links and saved work that don't mention any.
 - Moving only an end temperature raises no doubt, though a capacity is a mean over its range. After a
   long move, check it yourself.
+- A boiling point above 373.9 °C is taken, with a caution that can't be confirmed away. Other boiling
+  data are the engineer's own.
 
 ## Its rules
 
@@ -85,8 +87,6 @@ if a number is out of range or its ends are out of order, and a saved list if it
 
 ## Questions for the owner
 
-- Should boiling data that water can't have be refused, such as a boiling point above 374 °C? They're
-  taken as the engineer's own.
 - Is the page for rigs as well as plants? Flows have one decimal place, so 0.42 kg/s shows as 0.5, and
   pumping 0.5 would empty the tank a sixth sooner than the hours say.
 - Should the lists show more of a design? Two that differ only in a minimum look alike.

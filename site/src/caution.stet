@@ -8,9 +8,13 @@ import ./verdict { is_accepted }
 
 must not panic
 
-pub type Caution = doubt(Capacity, belongs_to: Celsius)
+// Water's critical point is just above this. Beyond that, it doesn't boil at any pressure.
+const highest_boiling_point: Celsius = 373.9
+
+pub type Caution = too_hot | doubt(Capacity, belongs_to: Celsius)
 
 pub fn cautions(design: Design) -> List<Caution> {
+  claim result.has(:too_hot) == (design.boiling_point > 373.9)
   claim every capacity: Capacity {
     every boiling_point: Celsius {
       result.has(:doubt(capacity, boiling_point))
@@ -22,6 +26,7 @@ pub fn cautions(design: Design) -> List<Caution> {
   claim result.is_empty() == (design.boiling_point <= 373.9 and design == design.confirmed())
 
   var found = List<Caution>()
+  if design.boiling_point > highest_boiling_point { found.push(:too_hot) }
   for capacity in [Capacity.water, :steam] {
     if capacity.is_in_doubt(design) { found.push(:doubt(capacity, capacity.belongs_to(design))) }
   }
@@ -31,6 +36,8 @@ pub fn cautions(design: Design) -> List<Caution> {
 
 pub fn Caution.sentence(self) -> Text {
   match self {
+    :too_hot =>
+      "Water doesn't boil that hot. Its highest boiling point is {highest_boiling_point} °C."
     :doubt(capacity, boiling_point) =>
       "{setting_for(capacity).label} belongs to a boiling point of {boiling_point} °C."
   }
