@@ -23,6 +23,8 @@ Chromium.
 - Keep accepted designs to compare them, or copy a link to one. Your work is saved in the browser,
   and changes to the design can be undone until you reload or change it in another tab.
 - Opening a link, an example or a kept design puts the one that it replaces under **Earlier designs**.
+- In both lists, an entry gives its four end temperatures. Any two with the same ends also show one
+  thing in which they differ, though there may be others.
 
 ## Cautions
 
@@ -89,7 +91,6 @@ if a number is out of range or its ends are out of order, and a saved list if it
 
 - Is the page for rigs as well as plants? Flows have one decimal place, so 0.42 kg/s shows as 0.5, and
   pumping 0.5 would empty the tank a sixth sooner than the hours say.
-- Should the lists show more of a design? Two that differ only in a minimum look alike.
 - Should Earlier designs be limited, or have a way to clear it? It only grows.
 
 ## Where the brief was silent

@@ -9,6 +9,7 @@ import ./heat { duty, shown_flow, shown_hours }
 import ./pinch { pinch }
 import ./shortlist { Shortlist }
 import ./sizing { conductance }
+import ./summary { Summary }
 import ./verdict { is_accepted }
 import ./wording
 import ./workbench
@@ -89,8 +90,13 @@ pub view Comparison(design: Design) {
         <data_table.Table table={@table} label="Kept designs">
           view cell(row, field) {
             match field {
+              "summary" => <Summary
+                title={row.summary}
+                design={row.design}
+                listed={@kept.value.designs}
+              />
               "size" => "{row.size.to_fixed(2)}"
-              "summary" | "pinch" | "heat" | "flow" | "hours" => "{@table.cell_text(row, field)}"
+              "pinch" | "heat" | "flow" | "hours" => "{@table.cell_text(row, field)}"
               else => <Actions row={row}/>
             }
           }

@@ -4,6 +4,7 @@ import widgets/menus
 import widgets/shortcuts
 import ./examples { Example }
 import ./link
+import ./summary { Summary }
 import ./wording
 import ./workbench
 
@@ -37,7 +38,11 @@ pub view Toolbar() {
       view label() { "Earlier designs" <Icon name={icons.chevron_down}/> }
       for i, design in workbench.earlier_designs key i {
         <menus.MenuItem on.click={workbench.open(design)}>
-          <span class="summary">"{wording.ends(design)}, {wording.flow(design)}"</span>
+          <Summary
+            title="{wording.ends(design)}, {wording.flow(design)}"
+            design={design}
+            listed={workbench.earlier_designs}
+          />
         </menus.MenuItem>
       }
     </menus.Menu>

@@ -1,0 +1,11 @@
+// A design as an entry in a list.
+import ./contrast { details }
+import ./design { Design }
+
+// The title has to give the design's ends, since the details leave them out.
+pub view Summary(title: Str, design: Design, listed: List<Design>) {
+  <span class="summary">
+    <span class="title">{title}</span>
+    for i, detail in details(design, listed) key i { " " <small>{detail.text_for(design)}</small> }
+  </span>
+}
