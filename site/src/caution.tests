@@ -1,4 +1,4 @@
-import test_tabs { open_tab }
+import test_tabs { css, open_tab }
 import ./steps { cautions_shown, enter, figures }
 
 const too_hot = "Water doesn't boil that hot. Its highest boiling point is 373.9 °C."
@@ -24,5 +24,5 @@ test "the caution begins above 373.9 °C, and can't be confirmed away" with test
   expect tab.is_visible("Design accepted") and figures(tab)[0] == "782.1 kg/s"
   expect cautions_shown(tab) == [too_hot] and not tab.is_visible("They're still right")
   tab.click("Keep this design")
-  expect tab.is_visible("This design is kept")
+  expect tab.is_visible("This design is kept") and tab.texts(css("tbody .mark")) == ["Caution"]
 }

@@ -1,4 +1,6 @@
 // A design as an entry in a list.
+import icons { Icon }
+import ./caution { cautions }
 import ./contrast { details }
 import ./design { Design }
 
@@ -6,6 +8,10 @@ import ./design { Design }
 pub view Summary(title: Str, design: Design, listed: List<Design>) {
   <span class="summary">
     <span class="title">{title}</span>
+    if not cautions(design).is_empty() {
+      " "
+      <small class="mark"><Icon name={icons.triangle_alert}/>"Caution"</small>
+    }
     for i, detail in details(design, listed) key i { " " <small>{detail.text_for(design)}</small> }
   </span>
 }

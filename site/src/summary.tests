@@ -48,6 +48,25 @@ test "earlier designs that differ only in their salt minimum show it" {
   ]
 }
 
+test "both lists mark a design with a caution, and say no more than tells it apart" {
+  tab = open_with_lists([
+    plain,
+    plain.tying(:steam, 250),
+    Design { ..plain, boiling_point: 374, minimum_pinch: 5 },
+    Design { ..plain, salt_out: 350, minimum_pinch: 20 },
+  ])
+  notes = [
+    " Boiling point 300.0 °C Steam heat capacity for boiling at 300.0 °C",
+    " Caution Boiling point 300.0 °C Steam heat capacity for boiling at 250.0 °C",
+    " Caution Boiling point 374.0 °C",
+    "",
+  ]
+  (kept, earlier) = (tab.texts(css("tbody .summary")), earlier_entries(tab))
+  for i, note in notes {
+    expect kept[i].cut_text("460.0 °C").1 == note and earlier[i].cut_text("kg/s").1 == note
+  }
+}
+
 // A design, and one for each of its parts that differs by the least that it can.
 fn near_twins(design: Design) -> List<Design> {
   [design]
@@ -61,4 +80,17 @@ test "no two designs in either list read alike, whatever they differ in" {
   tab.resize(1280, 4000)
   rows = tab.texts(css("tbody tr")).map(row => Text(row.cut(' ').1 else panic("no number")))
   expect (Set.of(rows).size, Set.of(earlier_entries(tab)).size) == (designs.size, designs.size)
+}
+
+test "the longest entries fit a phone" {
+  tab = open_with_lists(near_twins(plain.tying(:water, 200)))
+  tab.resize(360, 800)
+  tab.focus("Open design 1")
+  longest = css("tbody tr > :first-child", showing: "Steam heat capacity for boiling at 300.0 °C")
+  expect not tab.overflows_horizontally(css("html")) and not tab.overflows_horizontally(longest)
+
+  tab.click("Earlier designs")
+  menu = tab.bounding_box(css("[role=menu]"))
+  expect menu.x >= 0.0 and menu.x + menu.width <= 360.0 and menu.y + menu.height <= 800.0
+  expect not tab.overflows_horizontally(css("[role=menu]"))
 }
