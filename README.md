@@ -23,8 +23,10 @@ Chromium.
 - Keep accepted designs to compare them, or copy a link to one. Your work is saved in the browser,
   and changes to the design can be undone until you reload or change it in another tab.
 - Opening a link, an example or a kept design puts the one that it replaces under **Earlier designs**.
+  That list has no limit. Its last item clears it, and a notice then offers to put the designs back,
+  behind any that have been added since.
 - In both lists, an entry gives its four end temperatures. Any two with the same ends also show one
-  thing in which they differ, though there may be others.
+  thing in which they differ, though there may be others. A design with a caution is marked.
 
 ## Cautions
 

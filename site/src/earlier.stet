@@ -19,3 +19,23 @@ pub fn Earlier.add(edit self, design: Design) {
   @designs.retain(other => other != design)
   @designs.insert(0, design)
 }
+
+// Returns the designs, so that they can be put back.
+pub fn Earlier.clear(edit self) -> List<Design> {
+  claim @designs.is_empty() and result == old @designs
+
+  replace(edit @designs, [])
+}
+
+pub fn Earlier.put_back(edit self, cleared: [Design]) {
+  claim if old @designs.is_empty() { @designs == cleared }
+
+  // Any that were added since are newer, so they stay in front, and aren't listed a second time.
+  claim every design in cleared { @designs.has(design) }
+  claim (old @designs).is_prefix_of(@designs)
+  claim every design in @designs[old @designs.size..] {
+    cleared.has(design) and not (old @designs).has(design)
+  }
+
+  @designs.append(cleared.filter(design => not @designs.has(design)))
+}

@@ -1,5 +1,5 @@
 import json
-import test_tabs { css, open_tab, role }
+import test_tabs { css, open_tab }
 import ./examples { Example }
 import ./samples { plain, uneven }
 import ./steps { cautions_shown, copy_query, enter, figures, open_on }
@@ -118,7 +118,7 @@ test "a design can be had back after a reload, however it was replaced" {
   }
 
   tab.click("Earlier designs")
-  expect tab.count(role(:menuitem)) == 2
+  expect tab.count(css("[role=menuitem] .summary")) == 2
   tab.click(css("[role=menuitem]", showing: "Salt 546.4"))
   expect tab.stored(:local, "design") == own
 }

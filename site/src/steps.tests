@@ -31,6 +31,13 @@ pub fn open_example(tab: BrowserTab, example: Example) {
   tab.click(example.title)
 }
 
+pub fn earlier_entries(tab: BrowserTab) -> List<Text> {
+  tab.click("Earlier designs")
+  entries = tab.texts(css("[role=menuitem] .summary"))
+  tab.press("escape")
+  entries
+}
+
 pub fn copy_query(tab: BrowserTab) -> Text {
   tab.click("Copy link")
   address = tab.copied() else panic("nothing was copied")

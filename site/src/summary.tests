@@ -3,7 +3,7 @@ import test_tabs { BrowserTab, css, open_tab }
 import ./design { Capacity, Design }
 import ./samples { plain }
 import ./setting { Setting }
-import ./steps { enter, open_example }
+import ./steps { earlier_entries, enter, open_example }
 
 with test_tabs
 
@@ -14,13 +14,6 @@ fn open_with_lists(designs: List<Design>) -> BrowserTab {
   }
 
   tab
-}
-
-fn earlier_entries(tab: BrowserTab) -> List<Text> {
-  tab.click("Earlier designs")
-  entries = tab.texts(css("[role=menuitem] .summary"))
-  tab.press("escape")
-  entries
 }
 
 test "kept designs that differ only in their minimum pinch show it" {

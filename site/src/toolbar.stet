@@ -26,9 +26,15 @@ pub fn press(event: KeyEvent) {
   }
 }
 
+// An empty menu's button is disabled, so it can't take the focus back.
+fn clear_earlier() {
+  workbench.clear_earlier()
+  Window.focus("examples")
+}
+
 pub view Toolbar() {
   <div class="toolbar">
-    <menus.Menu class="ghost">
+    <menus.Menu id="examples" class="ghost">
       view label() { "Examples" <Icon name={icons.chevron_down}/> }
       for example in Example.all {
         <menus.MenuItem on.click={workbench.open(example.design)}>{example.title}</menus.MenuItem>
@@ -45,6 +51,10 @@ pub view Toolbar() {
           />
         </menus.MenuItem>
       }
+      <hr/>
+      <menus.MenuItem on.click={clear_earlier()}>
+        <Icon name={icons.trash}/>"Clear earlier designs"
+      </menus.MenuItem>
     </menus.Menu>
     <button class="ghost" on.click={link.copy_link()}><Icon name={icons.link}/>"Copy link"</button>
     <button

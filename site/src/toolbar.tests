@@ -1,5 +1,7 @@
-import test_tabs { role, wait }
-import ./steps { figures, open_plain }
+import json
+import test_tabs { BrowserTab, open_tab, role, wait }
+import ./samples { plain }
+import ./steps { earlier_entries, enter, figures, open_example, open_plain }
 
 with test_tabs
 
@@ -24,4 +26,49 @@ test "the keyboard can find out what the toolbar's icons do" {
     wait(1s)
     expect tab.texts(role(:tooltip)) == [name]
   }
+}
+
+fn leave_behind(tab: BrowserTab, salt_minimum: Str) {
+  enter(tab, "Salt minimum", salt_minimum)
+  open_example(tab, :power_tower)
+}
+
+fn clear(tab: BrowserTab) {
+  tab.click("Earlier designs")
+  tab.click("Clear earlier designs")
+}
+
+fn minimums(tab: BrowserTab) -> List<Text> {
+  earlier_entries(tab).map(it => Text(it.cut_text("Salt minimum ").1 else panic("no minimum")))
+}
+
+test "earlier designs can be cleared, and put back in their order" {
+  tab = open_tab("/")
+  for minimum in ["280", "290"] { leave_behind(tab, minimum) }
+  clear(tab)
+  expect tab.is_disabled("Earlier designs") and tab.is_focused("Examples")
+  tab.click("Put them back")
+  expect minimums(tab) == ["290.0 °C", "280.0 °C"]
+  clear(tab)
+  tab.reload()
+  expect tab.is_disabled("Earlier designs")
+}
+
+test "putting them back doesn't lose a design that was replaced since" {
+  tab = open_tab("/")
+  leave_behind(tab, "280")
+  clear(tab)
+  leave_behind(tab, "300")
+  tab.click("Put them back")
+  expect minimums(tab) == ["300.0 °C", "280.0 °C"]
+}
+
+test "a frozen tab puts back all that it cleared, even what it hadn't heard of" {
+  tab = open_tab("/")
+  leave_behind(tab, "280")
+  newer = "\{\"designs\":[{json.encode(plain)}]}"
+  tab.store(:local, "earlier", newer, is_heard: false)
+  clear(tab)
+  tab.click("Put them back")
+  expect tab.stored(:local, "earlier") == newer
 }

@@ -1,6 +1,7 @@
 // The design that's being worked on, and every way to change it.
 import storage
 import extra/undo { History }
+import widgets/toasts
 import ./axis { Axis }
 import ./design { Design }
 import ./drag { Drag, Grip }
@@ -39,6 +40,15 @@ pub fn open(other: Design) {
     if current != other { @replaced.change(it => it.add(current)) }
     other
   })
+}
+
+pub action clear_earlier() {
+  overlap if running
+
+  cleared = @replaced.change(it => it.clear())
+  if await toasts.show_with_button("Earlier designs cleared.", "Put them back") {
+    @replaced.change(it => it.put_back(cleared))
+  }
 }
 
 // In the middle of a drag, this takes back just the drag.
