@@ -60,6 +60,14 @@ test "typing the same capacity again settles it, and passing through its field d
   expect cautions_shown(tab) == [doubt("Steam", "324.7")]
 }
 
+test "a capacity that was retyped before the pressure changed isn't settled by passing through" {
+  tab = open_tab("/")
+  enter(tab, "Water heat capacity", "5.390")
+  tab.type("Pressure", "160 bar")
+  tab.press_in("Water heat capacity", "tab")
+  expect cautions_shown(tab) == both("324.7")
+}
+
 test "confirming is one step of Undo, and going back to the old pressure needs none" {
   tab = open_tab("/")
   tab.type("Pressure", "60 bar")
