@@ -103,6 +103,7 @@ view Field(setting: Setting) {
   // Typing the same capacity again is an entry too, though a browser reports no change.
   fn enter_if_retyped(typed: Str) {
     if @is_in_doubt and @has_typed and typed == @in_use { enter(typed) }
+    @has_typed = false
   }
 
   // If the input itself had on.input, its value would be put back after each key.
