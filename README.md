@@ -67,6 +67,11 @@ The balance is worked in exact fractions. These are **proved** for every design 
 | Choosing a pressure is like entering its boiling point and its latent heat. A higher pressure has a higher boiling point and less latent heat. | steam_table.stet |
 | An accepted design can be kept, once, and a rejected one never is. Keeping or removing one leaves the others as they were, in order. | shortlist.stet |
 | A design that's added to the earlier ones is there, unless it's an example, and no other is lost. | earlier.stet |
+| Clearing the earlier designs empties the list. Putting them back restores it, in order, and loses none that were added since. | earlier.stet |
+| A new boiling point or pressure leaves each capacity belonging where it did. Entering a capacity settles just that one, and no other entry or drag does. Confirming settles both, and changes no number. | design.stet, setting.stet, steam_table.stet, drag.stet |
+| A design has a caution for each capacity that's in doubt, with the boiling point that it belongs to, and one if it boils above 373.9 °C. It has no others. | caution.stet |
+| Doubt doesn't change the verdict, the pinch, the flow, the hours, any exchanger's heat or the least flow's outlet. | caution.stet |
+| Two different designs in a list have different ends, or are both given a detail whose text differs. No detail is given that the whole list has in common. | contrast.stet |
 
 The proofs stop at these, which are **only tested**:
 
@@ -78,22 +83,18 @@ The proofs stop at these, which are **only tested**:
   not the style sheet.
 - Turning a pointer's travel into degrees, the snap to the least flow, reading a typed number, each
   field's range, and writing a minute as a time of day.
-- Undo, saving, links, two tabs at once, and that a design that's replaced is added to the earlier ones.
+- Undo, saving, links, two tabs at once, and that doubt goes along through each of them. Also that a
+  design that's replaced is added to the earlier ones.
+- That two entries with different ends read differently.
 - The exchangers' size (UA).
 - The boiling data's values. They agree with equations for saturated water, to the nearest 0.1 K and
   within 0.4 kJ/kg.
-- That dragging, scaling the graph and adding an earlier design never panic. Their proofs are about
-  calls that return. The balance, the shares, the pinch, the verdict, the least flow, the night,
-  entering and keeping are proved not to.
+- That dragging, scaling the graph and changing the earlier designs never panic. Their proofs are
+  about calls that return. The balance, the shares, the pinch, the verdict, the least flow, the night,
+  the cautions, a list's details, entering and keeping are proved not to.
 
 What comes from a link or from the browser's storage is **checked at run time**. A design is refused
 if a number is out of range or its ends are out of order, and a saved list if it has a rejected design.
-
-## Questions for the owner
-
-- Is the page for rigs as well as plants? Flows have one decimal place, so 0.42 kg/s shows as 0.5, and
-  pumping 0.5 would empty the tank a sixth sooner than the hours say.
-- Should Earlier designs be limited, or have a way to clear it? It only grows.
 
 ## Where the brief was silent
 
@@ -105,6 +106,8 @@ if a number is out of range or its ends are out of order, and a saved list if it
   and an entry beyond it is refused. Moving the boiling point past an end takes that end along.
 - The pinch and the hours are rounded down and the flow is rounded up, so they never look better than
   they are. The hours go by the exact flow.
+- It's for plants, so flows have one decimal place. That's too coarse for a small rig: 0.42 kg/s shows
+  as 0.5, and pumping 0.5 would empty the tank a sixth sooner than the hours say.
 - A rejected design still shows its figures, in gray, but isn't run through the night.
 - A comma is a decimal mark. An entry with too many decimal places is refused, and not rounded.
 - A refused entry stays in its field, to be corrected. If the design changes first, the field goes
