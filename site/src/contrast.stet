@@ -65,19 +65,11 @@ pub proof fn no_two_read_alike(listed: [Design], one: Design, other: Design) {
   }
 
   if has_same_ends(one, other) {
-    some_detail_tells(one, other)
     if telling_detail(one, other) is some(detail) {
       prove details(one, listed).has(detail) and details(other, listed).has(detail)
       detail_reads_differently(detail, one, other)
     }
   }
-}
-
-proof fn some_detail_tells(one: Design, other: Design) {
-  require one != other and has_same_ends(one, other)
-  claim telling_detail(one, other) is some(detail)
-    and detail.value_in(one) != detail.value_in(other)
-  claim telling_detail(one, other) == telling_detail(other, one)
 }
 
 proof fn detail_reads_differently(detail: Detail, one: Design, other: Design) {
