@@ -16,17 +16,35 @@ Chromium.
 
 - Enter the heat capacities and boiling data, or start from an example. Choosing a pressure fills in
   the boiling point and the latent heat, but not the heat capacities.
-- Drag the four rings, or the salt's whole line. Escape cancels a drag. The arrow keys move a ring by
+- Drag any ring, by itself or by its label, or the salt's whole line. Escape cancels a drag. The arrow keys move a ring by
   a degree, or by a tenth with Shift.
 - **Salt out** snaps to the least flow that's allowed, and **Use the least flow** goes straight there.
-- **Run the night** drains the hot tank, and shows when the town's lights go out.
+- **Run the night** drains the hot tank, and shows when the town's lights go out. It can't be pressed
+  for a rejected design, though a clock that's already running can still be paused.
 - Keep accepted designs to compare them, or copy a link to one. Your work is saved in the browser,
   and changes to the design can be undone until you reload or change it in another tab.
 - Opening a link, an example or a kept design puts the one that it replaces under **Earlier designs**.
   That list has no limit. Its last item clears it, and a notice then offers to put the designs back,
   behind any that have been added since.
 - In both lists, an entry gives its four end temperatures. Any two with the same ends also show one
-  thing in which they differ, though there may be others. A design with a caution is marked.
+  thing in which they differ, though there may be others. A design with a caution is marked, and so
+  is one with reheat.
+
+## Reheat
+
+**Reheat** sends part of the steam back to the salt between turbines. It adds Reheat in and Reheat out,
+the Reheated part, in whole percent of the steam flow, and a heat capacity.
+
+- They start at the boiling point, Steam out, 90% and 2.250, and unticking forgets them. Reheat out
+  can't be below Reheat in. A new boiling point neither moves them nor puts the capacity in doubt.
+- The reheater's heat is steam flow × part × capacity × rise. It stands beside the superheater, and the
+  two make up the third share. The hot salt divides between them in proportion to their heat, and
+  leaves both at one temperature. If neither takes heat, the superheater gets it all.
+- The pinch may be at the reheater's inlet, against the salt that enters the boiler, or at its outlet,
+  against Salt in, even if it's idle. In a tie the other places come first, and then the inlet.
+- Each branch's salt flow is rounded up, so together they may exceed the salt flow by 0.1 kg/s.
+- Reheat is part of the design, so it's saved, undone, linked to and listed with it. Links and saved
+  work that don't mention it have none. A link with only some of its numbers is refused.
 
 ## Cautions
 
@@ -101,7 +119,7 @@ if a number is out of range or its ends are out of order, and a saved list if it
 - The pinch is the smallest gap anywhere, so it may be at either end as well as where boiling starts.
 - A design that just meets a minimum is accepted. The minimum pinch is at least 0.1 K.
 - The engineer also enters the steam flow and the tonnes in the hot tank, all of which can be used.
-- Heat capacities are constant, and there's no heat loss, pressure drop or reheat.
+- Heat capacities are constant, and there's no heat loss or pressure drop.
 - Water arrives at or below its boiling point, and steam leaves at or above it. A drag stops there,
   and an entry beyond it is refused. Moving the boiling point past an end takes that end along.
 - The pinch and the hours are rounded down and the flow is rounded up, so they never look better than
@@ -110,6 +128,7 @@ if a number is out of range or its ends are out of order, and a saved list if it
   as 0.5, and pumping 0.5 would empty the tank a sixth sooner than the hours say.
 - A rejected design still shows its figures, in gray, but isn't run through the night.
 - A comma is a decimal mark. An entry with too many decimal places is refused, and not rounded.
+  A space may go between groups of three digits, before the decimal mark, as in 18 000.
 - A refused entry stays in its field, to be corrected. If the design changes first, the field goes
   back to the number in use, and a notice says that the entry wasn't used.
 - A copied link that's been cut short is refused. So its last number, the minimum pinch, has to be
@@ -117,6 +136,12 @@ if a number is out of range or its ends are out of order, and a saved list if it
 - Each number has a range, such as 0 to 900 °C, which its field gives if an entry is outside it.
 - The examples aren't any real plant's data. The boiling data were written from memory of the steam
   tables, and so were the equations that test them. Check them before you rely on them.
+
+## Limits
+
+- Thousands of earlier designs are slow to open, if they share their end temperatures.
+- A tab that's still running an older version of the page drops what it doesn't know, such as reheat or
+  doubt, when it saves or opens a link. Reload old tabs after an update.
 
 ## Stet's parts
 
