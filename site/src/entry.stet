@@ -15,7 +15,8 @@ pub fn enter(design: Design, setting: Setting, typed: Str) -> Design fails Refus
       and result == setting.set_in(design, setting.value_in(result))
   }
 
-  value = read_number(typed, setting.places) else fail Refusal { reason: asked_for(setting.places) }
+  value = read_number(typed, setting.places)
+    else fail Refusal { reason: asked_for(setting.places, typed) }
   if value < setting.lowest or value > setting.highest {
     range = "{setting.format(setting.lowest)} to {setting.with_unit(setting.highest)}"
     fail Refusal { reason: "Enter {range}." }
@@ -31,20 +32,37 @@ pub fn enter(design: Design, setting: Setting, typed: Str) -> Design fails Refus
 fn read_number(typed: Str, places: u8) -> Int? {
   require places <= 3
 
-  text = typed.trim().replace(",", ".")
-  (_, fraction) = text.cut('.')
-  if fraction is some(digits) and digits.size > places { return none }
+  text = with_plain_spaces(typed).replace(",", ".")
+  (whole, fraction) = text.cut('.')
+  if fraction is some(digits) and (digits.size > places or digits.has(' ')) { return none }
+  if whole.has(' ') and not is_in_threes(whole) { return none }
 
   // An exponent could hide more places, as in "1e-2".
   if text.lower_ascii().has('e') { return none }
-  number = try Thousandths.read(text)
+  number = try Thousandths.read(text.replace(" ", ""))
   number.units / Int(10).pow(3 - Int(places))
 }
 
-table asked_for(places: u8) -> Str {
-  0    => "Enter a whole number, with no commas."
-  1    => "Enter a number, to at most one decimal place."
-  else => "Enter a number, to at most three decimal places."
+// A number that's pasted from French text has a no-break or a thin space between its groups.
+fn with_plain_spaces(typed: Str) -> Text {
+  typed.replace("\u{a0}", " ").replace("\u{202f}", " ").replace("\u{2009}", " ").trim()
+}
+
+// Whether the spaces are all between groups of three digits, as in "18 000" and not in "90 00".
+fn is_in_threes(whole: Str) -> Bool {
+  (first, some(rest)) = whole.cut(' ') else return false
+  1 <= first.bytes.count(it => it.is_digit()) <= 3
+    and rest.split(' ').list().all(group => group.size == 3)
+}
+
+fn asked_for(places: u8, typed: Str) -> Str {
+  match places {
+    0 if with_plain_spaces(typed).has(' ') and not typed.has(',') =>
+      "Enter a whole number, with spaces only between groups of three digits."
+    0 => "Enter a whole number, with no commas."
+    1 => "Enter a number, to at most one decimal place."
+    else => "Enter a number, to at most three decimal places."
+  }
 }
 
 fn out_of_order(design: Design, setting: Setting) -> Text {

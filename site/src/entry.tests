@@ -16,6 +16,21 @@ test "a comma between thousands is refused, and not misread" {
   expect refusal(:latent_heat, "1,200") == "Enter a number, to at most one decimal place."
 }
 
+test "a space of any width may go between groups of three digits" {
+  space = each(" ", "\u{a0}", "\u{202f}", "\u{2009}")
+  expect enter(plain, :hot_tank, "18{space}000").hot_tank == 18_000
+  expect enter(plain, :hot_tank, " 500{space}000 ").hot_tank == 500_000
+  expect enter(plain, :latent_heat, "1{space}194,3").latent_heat == 1194.3
+  expect refusal(:hot_tank, "1{space}000{space}000") == "Enter 0 to 500000 t."
+}
+
+test "a space anywhere else is refused, and commas aren't blamed" {
+  typed = each("90 00", "9 0000", "0018 000", "18  000", "1 8 000", "+ 900", "9 000 .", "18 000 t")
+  expect refusal(:hot_tank, typed)
+    == "Enter a whole number, with spaces only between groups of three digits."
+  expect refusal(:salt_capacity, each("1. 5", "1 .5", "1.5 2")) != "taken"
+}
+
 test "one decimal place too many is refused, and not rounded" {
   expect refusal(:hot_tank, "9000.5") == "Enter a whole number, with no commas."
   expect refusal(:salt_in, "550.05") == "Enter a number, to at most one decimal place."
@@ -100,5 +115,10 @@ test "any text is either refused with a reason, or taken as the number that it s
   }
 
   expect setting.format(setting.value_in(design)).to_float()
-    == typed.trim().replace(",", ".").to_float()
+    == typed.replace(" ", "").replace(",", ".").to_float()
+
+  // Whatever follows a space is a whole number of groups of three digits.
+  if typed.trim().cut(' ').1 is some(rest) {
+    expect rest.replace(",", ".").cut('.').0.split(' ').list().all(group => group.size == 3)
+  }
 }

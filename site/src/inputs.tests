@@ -118,3 +118,16 @@ test "an entry that's corrected or withdrawn needs no notice" {
   enter(tab, "Salt in", "560")
   expect tab.count(css(".mistake, .toast")) == 0
 }
+
+test "tonnes can be typed with a space between the thousands, but not with a comma" {
+  tab = open_tab("/")
+  enter(tab, "Hot tank holds", "9 000")
+  expect tab.value("Hot tank holds") == "9000" and figures(tab)[1] == "3.3 h"
+  for (typed, asked_for) in [
+    ("90 00", "spaces only between groups of three digits"),
+    ("9,000", "no commas"),
+  ] {
+    enter(tab, "Hot tank holds", typed)
+    expect tab.texts(role(:alert)) == ["Enter a whole number, with {asked_for}. Still using 9000."]
+  }
+}
