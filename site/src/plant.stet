@@ -4,6 +4,7 @@ import ./design { Design }
 import ./night { Minute }
 import ./pipework { Pipework }
 import ./scenery { Scenery }
+import ./verdict { is_accepted }
 
 pub view Plant(design: Design) {
   var minute: Minute = 0
@@ -28,7 +29,10 @@ pub view Plant(design: Design) {
         <p>{night.outlook(design)}</p>
       </hgroup>
       <div class="clock">
-        <button on.click={@is_playing = not @is_playing}>
+        <button
+          disabled={not is_accepted(design) and not @is_playing}
+          on.click={@is_playing = not @is_playing}
+        >
           if @is_playing {
             <Icon name={icons.pause}/> "Pause"
           } else {

@@ -35,6 +35,17 @@ test "a rejected design isn't run" {
   expect tab.count(css(".running")) == 0 and tab.is_visible("Hot tank, 9,000 t")
 }
 
+test "Run the night can't be pressed for a rejected design, though a running clock can be paused" {
+  tab = open_plain()
+  tab.click("Run the night")
+  (label, rejected) = each(("Salt out", "245"), ("Salt minimum", "301"))
+  enter(tab, label, rejected)
+  tab.click("Pause")
+  expect tab.is_disabled("Run the night")
+  tab.click("Undo")
+  expect tab.is_enabled("Run the night")
+}
+
 test "the night can be paused, stops at sunrise, and starts over" {
   tab = open_plain()
   tab.click("Run the night")
