@@ -9,6 +9,7 @@
 .key-salt::before { border-top: 3px solid var(--salt-line); }
 .key-water::before { border-top: 3px solid var(--water); }
 .key-band::before { border-top: 10px solid var(--water); opacity: 0.2; }
+.key-band.too-narrow::before { border-color: var(--bad); }
 .key-least::before { border-top: 2px dashed var(--salt-line); }
 
 .plot { position: relative; flex: 1; min-height: 27rem; margin: 1.5rem var(--right) 0 var(--left); user-select: none; }

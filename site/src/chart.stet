@@ -17,7 +17,7 @@ pub view Chart(design: Design, axis: Axis) {
       <strong>"Salt out"</strong>
       ", the less salt has to flow."
     </p>
-    <Legend/>
+    <Legend design={design}/>
     <div class="plot">
       <Backdrop design={design} axis={axis}/>
       <svg
@@ -35,11 +35,11 @@ pub view Chart(design: Design, axis: Axis) {
   </section>
 }
 
-view Legend() {
+view Legend(design: Design) {
   <ul class="legend">
     <li class="key-salt">"Salt"</li>
     <li class="key-water">"Water"</li>
-    <li class="key-band">"Minimum pinch"</li>
+    <li class="key-band" class.too-narrow={is_pinch_too_narrow(design)}>"Minimum pinch"</li>
     <li class="key-least">"Least flow"</li>
   </ul>
 }

@@ -132,12 +132,12 @@ test "the heat axis has the total, its parts and the stretch where the water boi
     == ["19.8", "22.3"]
 }
 
-test "the graph, the close-up and the plant mark a narrow pinch, and not cold salt" {
+test "the legend, the graph, the close-up and the plant mark a narrow pinch, and not cold salt" {
   tab = open_uneven()
   enter(tab, "Salt minimum", "302.4")
   expect tab.count(css(".too-narrow")) == 0
   enter(tab, "Minimum pinch", "46.5")
-  for place in [".plot", ".close-up", ".scene"] {
+  for place in [".legend", ".plot", ".close-up", ".scene"] {
     expect tab.count(css("{place} .too-narrow")) == 1
   }
 }
