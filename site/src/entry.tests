@@ -116,9 +116,13 @@ test "any text is either refused with a reason, or taken as the number that it s
 
   expect setting.format(setting.value_in(design)).to_float()
     == typed.replace(" ", "").replace(",", ".").to_float()
+}
 
-  // Whatever follows a space is a whole number of groups of three digits.
-  if typed.trim().cut(' ').1 is some(rest) {
-    expect rest.replace(",", ".").cut('.').0.split(' ').list().all(group => group.size == 3)
+test "of all the ways to put spaces in six digits, only the one in the middle is taken" {
+  var spellings: List<Text> = ["1"]
+  for digit in 2..=6 {
+    spellings = spellings.flat_map(it => ["{it}{digit}", "{it} {digit}"])
   }
+
+  expect spellings.filter(it => refusal(:hot_tank, it) == "taken") == ["123456", "123 456"]
 }
