@@ -55,13 +55,17 @@
 .bar { display: flex; height: 0.55rem; margin-bottom: 0.15rem; }
 .bar div { background: var(--tone); }
 
-.shares { display: grid; grid-template-columns: repeat(3, 1fr); gap: 0.5rem; margin: 0.6rem var(--right) 0 var(--left); }
-.shares div { display: block; padding-left: 0.55rem; border-left: 4px solid var(--tone); }
-.shares dt, .shares span { color: var(--muted-foreground); font-size: 0.78rem; white-space: nowrap; }
+/* A label that's wider than its part of the bar takes the room from the boiler's, which is between
+   the others. If that isn't enough, the labels spread into the margins. */
+.shares { display: flex; justify-content: center; gap: 0; margin: 0.6rem var(--right) 0 var(--left); }
+.shares div { display: block; min-width: min-content; padding-inline: 0.4rem; border-left: 4px solid var(--tone); }
+.shares .tone-boiler { flex-shrink: 1000; }
+.shares dt, .shares span { color: var(--muted-foreground); font-size: 0.78rem; }
+.shares span { white-space: nowrap; }
 .shares strong { font: 600 1.35rem/1.1 var(--font-heading); }
 
 @media (max-width: 34rem) {
   .chart { --left: 4.2rem; padding-inline: 0.6rem; }
-  .shares { margin-inline: 0; }
+  .shares div { padding-inline: 0.25rem; }
   .shares span { display: block; }
 }

@@ -84,21 +84,22 @@ view PinchTag(design: Design, axis: Axis) {
 }
 
 // The axis is heat, so each exchanger's length along it is that exchanger's share.
+fn length_of(design: Design, exchanger: Exchanger) -> F64 {
+  x_of(design, exchanger.outlet) - x_of(design, exchanger.inlet)
+}
+
 view HeatAxis(design: Design) {
   <div class="heat-axis">
     <div class="bar">
       for exchanger in Exchanger.all {
-        <div
-          class="tone-{exchanger.name}"
-          style.width="{x_of(design, exchanger.outlet) - x_of(design, exchanger.inlet)}%"
-        ></div>
+        <div class="tone-{exchanger.name}" style.width="{length_of(design, exchanger)}%"></div>
       }
     </div>
     <p><span>"0"</span><span>"Heat transferred"</span><span>"{duty(design).rounded()} MW"</span></p>
   </div>
   <dl class="shares">
     for exchanger in Exchanger.all {
-      <div class="tone-{exchanger.name}">
+      <div class="tone-{exchanger.name}" style.flex-basis="{length_of(design, exchanger)}%">
         <dt>{exchanger.title}</dt>
         <dd>
           <strong>"{percent(design, exchanger)}%"</strong>" "

@@ -59,6 +59,36 @@ test "each exchanger's length of the heat axis is its share" {
   expect widths == ["width: 20%;", "width: 60%;", "width: 20%;"]
 }
 
+test "each share's label begins where its part of the bar does" {
+  tab = open_uneven()
+  tab.resize(1400, 900)
+  (parts, labels) = (tab.bounding_boxes(css(".bar div")), tab.bounding_boxes(css(".shares div")))
+  for i, part in parts {
+    expect (labels[i].x - part.x).abs() < 1.0 and (labels[i].width - part.width).abs() < 1.0
+  }
+
+  // A part that's too narrow for its label doesn't push the one beyond the boiler out of place.
+  enter(tab, "Water in", "300")
+  (part, label) = (css(".bar .tone-superheater"), css(".shares .tone-superheater"))
+  expect (tab.bounding_box(label).x - tab.bounding_box(part).x).abs() < 1.0
+}
+
+test "the shares' labels stay apart and on a phone's screen, however narrow their parts" {
+  tab = open_uneven()
+  tab.resize(360, 800)
+  for (label, typed) in [("Steam flow", "120"), ("Water in", "304.2"), ("Latent heat", "1")] {
+    enter(tab, label, typed)
+    var edge = tab.bounding_box(css(".chart")).x
+    for i, box in tab.bounding_boxes(css(".shares div")) {
+      expect box.x > edge - 0.1
+        and not tab.overflows_horizontally(css(".shares > :nth-child({i + 1})"))
+      edge = box.x + box.width
+    }
+
+    expect edge < 348.0
+  }
+}
+
 fn number_in(tab: BrowserTab, selector: Str, attribute: Str) -> F64 {
   tab.attribute(css(selector), attribute)?.to_float() else panic("{attribute} isn't a number")
 }
