@@ -1,4 +1,4 @@
-.chart { --left: 5.5rem; --right: 2rem; grid-area: chart; display: flex; flex-direction: column; }
+.chart { --left: 8.4rem; --right: 5.4rem; --ring-size: 1.5rem; grid-area: chart; display: flex; flex-direction: column; }
 
 .hint { margin-bottom: 0.3rem; }
 .hint strong { color: var(--salt); }
@@ -12,13 +12,14 @@
 .key-band.too-narrow::before { border-color: var(--bad); }
 .key-least::before { border-top: 2px dashed var(--salt-line); }
 
-.plot { position: relative; flex: 1; min-height: 27rem; margin: 1.5rem var(--right) 0 var(--left); user-select: none; }
+/* rings.stet counts on this least height, and on the size of a ring. */
+.plot { container-type: inline-size; position: relative; flex: 1; min-height: 27rem; margin: 1.5rem var(--right) 0 var(--left); user-select: none; }
 .plot > div, .plot > svg { position: absolute; }
 .plot > svg { width: 100%; height: 100%; overflow: visible; }
 
 .boiling { top: 0; bottom: 0; border-inline: 1px solid var(--rule); background: color-mix(in srgb, var(--water) 3%, transparent); }
-.tick, .too-cold { left: calc(-1 * var(--left)); right: calc(-1 * var(--right)); color: var(--muted-foreground); font-size: 0.72rem; }
-.tick { border-top: 1px solid color-mix(in srgb, var(--rule) 70%, transparent); }
+.tick, .too-cold { left: 0; right: 0; color: var(--muted-foreground); font-size: 0.72rem; }
+.tick { left: calc(-1 * var(--left)); border-top: 1px solid color-mix(in srgb, var(--rule) 70%, transparent); }
 .tick span { position: absolute; bottom: 0; }
 
 .too-cold {
@@ -36,7 +37,9 @@
 .pinch-tag {
   --tone: var(--good);
   --offset: 0.4rem;
-  translate: var(--offset) 0.4rem;
+
+  /* On a narrow graph, the tag slides in to keep clear of the rings at the end. */
+  translate: min(var(--offset), 100cqw - var(--across) * 1cqw - 100% - var(--ring-size)) 0.4rem;
   padding: 0.1rem 0.55rem;
   border-radius: 0 0.7rem 0.7rem;
   background: var(--tone);
@@ -46,7 +49,7 @@
   white-space: nowrap;
   pointer-events: none;
 }
-.pinch-tag.leftward { translate: calc(-100% - var(--offset)) calc(-100% - 0.2rem); border-radius: 0.7rem 0.7rem 0; }
+.pinch-tag.leftward { translate: max(-100% - var(--offset), var(--ring-size) - var(--across) * 1cqw) calc(-100% - 0.2rem); border-radius: 0.7rem 0.7rem 0; }
 .pinch-tag.beside-handle { --offset: 2.2rem; }
 .broken { --tone: var(--bad); }
 
@@ -61,11 +64,11 @@
 .shares div { display: block; min-width: min-content; padding-inline: 0.4rem; border-left: 4px solid var(--tone); }
 .shares .tone-boiler { flex-shrink: 1000; }
 .shares dt, .shares span { color: var(--muted-foreground); font-size: 0.78rem; }
-.shares span { white-space: nowrap; }
+.shares span { display: block; white-space: nowrap; }
 .shares strong { font: 600 1.35rem/1.1 var(--font-heading); }
 
 @media (max-width: 34rem) {
-  .chart { --left: 4.2rem; padding-inline: 0.6rem; }
+  .chart { --left: 4.7rem; --right: 4.7rem; padding-inline: 0.4rem; }
+  .tick.covered span { display: none; }
   .shares div { padding-inline: 0.25rem; }
-  .shares span { display: block; }
 }

@@ -6,6 +6,7 @@ import ./design { Design }
 import ./handles { Handles }
 import ./heat { Exchanger, duty, salt_at, water_at }
 import ./pinch { pinch, pinch_corner }
+import ./rings { cold_rings }
 import ./shares { megawatts, percent }
 import ./verdict { is_pinch_too_narrow, is_salt_too_cold }
 import ./wording
@@ -51,7 +52,13 @@ view Backdrop(design: Design, axis: Axis) {
     style.right="{100.0 - x_of(design, :boiling_ends)}%"
   ></div>
   for tick in axis.ticks() {
-    <div class="tick" style.top="{axis.y(F64(tick))}%"><span>"{tick} °C"</span></div>
+    <div
+      class="tick"
+      class.covered={cold_rings(design, axis).any(it => it.covers_tick(axis.y(F64(tick))))}
+      style.top="{axis.y(F64(tick))}%"
+    >
+      <span>"{tick} °C"</span>
+    </div>
   }
   if F64(design.salt_minimum) > F64(axis.low) {
     <div
@@ -77,6 +84,7 @@ view PinchTag(design: Design, axis: Axis) {
     class.leftward={is_leftward}
     class.beside-handle={x < 4.0 or x > 96.0}
     style.left="{x}%"
+    style.--across={x}
     style.top="{axis.y(if is_leftward { max(salt, water) } else { min(salt, water) })}%"
   >
     "Pinch {pinch(design)} K"

@@ -4,14 +4,11 @@ import ./axis { Axis }
 import ./curves { salt_points }
 import ./design { Design }
 import ./drag { Grip }
+import ./rings { Ring, cold_rings, hot_rings }
 import ./setting { Setting }
 import ./workbench
 
 pub view Handles(design: Design, axis: Axis) {
-  // At each end, the hotter handle has its label above it, and the other has it below.
-  is_cold_end_clear = design.salt_out >= design.water_in
-  is_hot_end_clear = design.salt_in >= design.steam_out
-
   <div
     id="handles"
     on.pointermove={workbench.move_pointer(event.id, event.y, event.height)}
@@ -25,22 +22,23 @@ pub view Handles(design: Design, axis: Axis) {
         on.pointermove={}
       />
     </svg>
-    <Handle setting={:water_in} design={design} axis={axis} is_upper={not is_cold_end_clear}/>
-    <Handle setting={:salt_out} design={design} axis={axis} is_upper={is_cold_end_clear}/>
-    <Handle setting={:steam_out} design={design} axis={axis} is_upper={not is_hot_end_clear}/>
-    <Handle setting={:salt_in} design={design} axis={axis} is_upper={is_hot_end_clear}/>
+    for ring in cold_rings(design, axis) + hot_rings(design, axis) {
+      <Handle ring={ring} design={design}/>
+    }
   </div>
 }
 
-// The label is part of the handle, so two handles at the same temperature can each be picked up.
-view Handle(setting: Setting, design: Design, axis: Axis, is_upper: Bool) {
+// The label is part of the handle, which gives a finger more to pick up.
+view Handle(ring: Ring, design: Design) {
+  setting = ring.setting
   tenths = setting.value_in(design)
   (lowest, highest) = setting.limits_in(design)
 
   <div
     class="handle {setting.name}"
-    class.upper={is_upper}
-    style.top="{axis.y(F64(tenths) / 10.0)}%"
+    style.top="{ring.y}%"
+    style.--inset={ring.inset}
+    style.--label-drop={ring.label_y - ring.y}
     role="slider"
     tabindex="0"
     aria-label="{setting.label} handle"

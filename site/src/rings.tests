@@ -1,0 +1,81 @@
+import json
+import test_tabs { BrowserTab, css, open_blank_tab }
+import ./examples { tower }
+import ./samples { plain }
+import ./steps { open_on }
+
+fn expect_apart(rings: [Ring]) {
+  for i, ring in rings {
+    expect 0.0 <= ring.label_y <= 100.0
+    for other in rings[..i] {
+      expect (ring.label_y - other.label_y).abs() > label_height - 1e-9
+      expect not are_close(ring.y, other.y) or (ring.inset - other.inset).abs() >= 1.0
+      expect ring.y == other.y or (ring.y < other.y) == (ring.label_y < other.label_y)
+    }
+  }
+}
+
+test "any design's rings and labels are apart, and its labels are in order" (design: Design) {
+  axis = Axis.around(design).stretched_for(design)
+  expect_apart(cold_rings(design, axis))
+  expect_apart(hot_rings(design, axis))
+}
+
+test "a ring that has room is on the end of its line, with its label level" {
+  axis = Axis.around(plain)
+  for ring in cold_rings(plain, axis) + hot_rings(plain, axis) {
+    expect ring.inset == 0.0 and ring.label_y == ring.y
+  }
+}
+
+const level = Design { ..plain, salt_out: 200, steam_out: 550 }
+
+fn expect_readable(tab: BrowserTab) {
+  (plot, panel) = (tab.bounding_box(css(".plot")), tab.bounding_box(css(".chart")))
+  labels = tab.bounding_boxes(css(".reading"))
+
+  // Every curve is inside the plot, so none can run through a label that's outside it.
+  for label in labels {
+    expect label.x + label.width < plot.x or label.x > plot.x + plot.width
+    expect label.x > panel.x and label.x + label.width < panel.x + panel.width
+  }
+
+  parts = labels + tab.bounding_boxes(css(".knob"))
+  words = tab.bounding_boxes(css(".tick span, .pinch-tag, .legend, .heat-axis span"))
+  for i, part in parts {
+    expect not parts[..i].any(it => it.overlaps(part)) and not words.any(it => it.overlaps(part))
+  }
+}
+
+test "nothing lies over a ring or a label, on a phone too" with test_tabs {
+  set_time_limit(120s)
+  tab = open_on(plain)
+  tab.resize(each(1400, 900, 360), 900)
+  for design in [tower, plain, level, Design { ..plain, salt_out: 195, steam_out: 545 }] {
+    tab.store(:local, "design", json.encode(design))
+    expect_readable(tab)
+  }
+}
+
+test "a finger can move each of two rings at one temperature, by itself or by its label"
+    with test_tabs {
+  set_time_limit(120s)
+  part = each("knob", "reading")
+  tab = open_blank_tab()
+  tab.add_touch_screen()
+  tab.visit("/")
+  tab.resize(360, 900)
+  for setting in [Setting.salt_in, :salt_out, :water_in, :steam_out] {
+    tab.store(:local, "design", json.encode(level))
+    (graph, box) =
+      (tab.bounding_box(css(".chart")), tab.bounding_box(css(".{setting.name} .{part}")))
+    (x, y) = (box.x + box.width / 2.0 - graph.x, box.y + box.height / 2.0 - graph.y)
+    tab.finger_down(css(".chart"), x, y)
+    tab.finger_move(css(".chart"), x, y - 48.0)
+    tab.finger_up()
+
+    // The graph is 432 pixels high, and spans 475 K, so that's 53 K.
+    expect tab.stored(:local, "design")
+      == json.encode(setting.set_in(level, setting.value_in(level) + 530))
+  }
+}
