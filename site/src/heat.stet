@@ -1,8 +1,9 @@
 // The heat balance. Salt and water pass through three exchangers in opposite directions.
 //
-// A "heat" here is for one kilogram, in tenths of a joule. That's what comes of multiplying the
-// units of a heat capacity by those of a temperature, so it's always a whole number.
-import ./design { Celsius, Design, Tenths }
+// A "heat" here is for one kilogram, in thousandths of a joule. That's what comes of multiplying
+// the units of a heat capacity by those of a temperature and by a percent, so it's always a whole
+// number.
+import ./design { Celsius, Design, HeatCapacity, Tenths }
 import ./ratio { Ratio }
 
 must not panic
@@ -16,15 +17,22 @@ pub table Exchanger | title: Str    | inlet: Corner   | outlet: Corner {
   superheater       | "Superheater" | :boiling_ends   | :hot_end
 }
 
+// The heat that it takes to warm some percent of a kilogram.
+fn sensible_heat(capacity: HeatCapacity, from: Celsius, to: Celsius, percent: Int = 100) -> Int {
+  require from <= to and 1 <= percent <= 100
+  claim 0 <= result <= 27_000_000_000 and (result == 0) == (from == to)
+
+  percent * capacity.units * (to.units - from.units)
+}
+
 // The heat that a kilogram of water gains in one exchanger.
 pub fn heat_in(design: Design, exchanger: Exchanger) -> Int {
-  claim 0 <= result <= 270_000_000
+  claim 0 <= result <= 27_000_000_000
 
   match exchanger {
-    :preheater => design.water_capacity.units * (design.boiling_point.units - design.water_in.units)
-    :boiler => design.latent_heat.units * 1000
-    :superheater =>
-      design.steam_capacity.units * (design.steam_out.units - design.boiling_point.units)
+    :preheater => sensible_heat(design.water_capacity, design.water_in, design.boiling_point)
+    :boiler => design.latent_heat.units * 100_000
+    :superheater => sensible_heat(design.steam_capacity, design.boiling_point, design.steam_out)
   }
 }
 
@@ -44,9 +52,9 @@ pub fn total_heat(design: Design) -> Int {
 
 // The heat that a kilogram of salt loses between the two tanks.
 fn salt_heat(design: Design) -> Int {
-  claim 0 < result <= 270_000_000
+  claim 0 < result <= 27_000_000_000
 
-  design.salt_capacity.units * (design.salt_in.units - design.salt_out.units)
+  sensible_heat(design.salt_capacity, design.salt_out, design.salt_in)
 }
 
 pub fn water_at(design: Design, corner: Corner) -> Celsius {
@@ -68,7 +76,7 @@ pub fn salt_at(design: Design, corner: Corner) -> Ratio {
 
 // The heat that all the water gains, in MW.
 pub fn duty(design: Design) -> Ratio {
-  Ratio { top: design.steam_flow.units * total_heat(design), bottom: 100_000_000 }
+  Ratio { top: design.steam_flow.units * total_heat(design), bottom: 10_000_000_000 }
 }
 
 // In kg/s. The flow is never stored, so it can't fall out of step with the temperatures.
@@ -92,9 +100,8 @@ pub fn tank_hours(design: Design) -> Ratio {
   claim 3600 * result.top * salt_flow(design).top
     == 1000 * design.hot_tank * result.bottom * salt_flow(design).bottom
 
-  // A tonne lasts 5/18 of an hour at 1 kg/s.
-  flow = salt_flow(design)
-  Ratio { top: 5 * design.hot_tank * flow.bottom, bottom: 18 * flow.top }
+  // A tonne lasts 25/9 of an hour at 0.1 kg/s.
+  Ratio { top: 25 * design.hot_tank * salt_heat(design), bottom: 9 * salt_flow(design).top }
 }
 
 // The hours as they're shown, which never promise time that the tank doesn't have.
@@ -112,7 +119,7 @@ pub proof fn heat_is_conserved(design: Design, from: Corner, to: Corner) {
   spec fall = salt_at(design, to).top - salt_at(design, from).top
   spec gained = heat_up_to(design, to) - heat_up_to(design, from)
   claim salt_at(design, from).bottom == salt_at(design, to).bottom
-  claim 100 * flow.top * design.salt_capacity.units * fall
+  claim 10_000 * flow.top * design.salt_capacity.units * fall
     == design.steam_flow.units * gained * flow.bottom * salt_at(design, to).bottom
 }
 
@@ -144,8 +151,8 @@ pub proof fn water_follows_its_heat(design: Design, exchanger: Exchanger) {
     and water_at(design, :hot_end) == design.steam_out
   claim gained == heat_in(design, exchanger)
   claim match exchanger {
-    :preheater => gained == design.water_capacity.units * rise
+    :preheater => gained == 100 * design.water_capacity.units * rise
     :boiler => rise == 0 and water_at(design, exchanger.inlet) == design.boiling_point
-    :superheater => gained == design.steam_capacity.units * rise
+    :superheater => gained == 100 * design.steam_capacity.units * rise
   }
 }

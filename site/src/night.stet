@@ -27,7 +27,7 @@ pub fn salt_left(design: Design, minute: Minute) -> Int {
 
   if not is_accepted(design) { return design.hot_tank }
   flow = salt_flow(design)
-  max(design.hot_tank - flow.top * 60 * minute / (flow.bottom * 1000), 0)
+  Int(max(design.hot_tank - i128(flow.top) * 60 * minute / (flow.bottom * 1000), 0))
 }
 
 pub fn is_running(design: Design, minute: Minute) -> Bool {
@@ -51,7 +51,7 @@ fn runs_dry(design: Design) -> Minute? {
   }
 
   hours = tank_hours(design)
-  Minute.of(60 * hours.top / hours.bottom)
+  Minute.of(60 * i128(hours.top) / hours.bottom)
 }
 
 // The town is never dark before the time that's promised, and it's dark from the minute after.

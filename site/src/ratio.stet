@@ -1,7 +1,7 @@
 import ./design { Tenths }
 
 // This leaves room to round a Ratio without overflow.
-pub type Term = Int where -(1 << 56) <= it <= 1 << 56
+pub type Term = Int where -400_000_000_000_000_000 <= it <= 400_000_000_000_000_000
 
 // An exact fraction. The rules answer in these, and an answer is rounded only to be shown.
 pub data Ratio { top: Term, bottom: Term } where bottom > 0

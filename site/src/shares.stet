@@ -4,6 +4,9 @@ import ./heat { Exchanger, duty, heat_in, total_heat }
 
 must not panic
 
+// In the units of a steam flow times a heat.
+const tenth_of_a_megawatt = 1_000_000_000
+
 // The exchanger's share of the heat, in percent.
 pub fn percent(design: Design, exchanger: Exchanger) -> Tenths {
   // It's less than a tenth of a percentage point from the exact share.
@@ -15,14 +18,14 @@ pub fn percent(design: Design, exchanger: Exchanger) -> Tenths {
 
 pub fn megawatts(design: Design, exchanger: Exchanger) -> Tenths {
   // It's less than 0.1 MW from the steam's flow × the heat that it gains there. Both sides are in
-  // hundredths of a watt.
+  // ten-thousandths of a watt.
   spec exact = design.steam_flow.units * heat_in(design, exchanger)
-  claim -10_000_000 < 10_000_000 * result.units - exact < 10_000_000
+  claim -1_000_000_000 < 1_000_000_000 * result.units - exact < 1_000_000_000
 
   // No exchanger seems to cool the water, and an idle one isn't handed a leftover tenth.
   claim result >= 0 and (result == 0 or heat_in(design, exchanger) > 0)
 
-  share_of(heats_times(design.steam_flow.units, design), 10_000_000, exchanger)
+  share_of(heats_times(design.steam_flow.units, design), tenth_of_a_megawatt, exchanger)
 }
 
 fn heats_times(factor: Int, design: Design) -> [Size; 3] {
