@@ -56,7 +56,8 @@ test "the figures and the verdict agree with the model for likely designs" {
   for _ in 0..40 {
     var design = uneven
     for setting in Setting.all {
-      design = setting.set_in(design, setting.value_in(uneven) * (800 + rng.below(400)) / 1000)
+      value = setting.value_in(uneven) else continue
+      design = setting.set_in(design, value * (800 + rng.below(400)) / 1000)
     }
 
     tab.store(:local, "design", json.encode(design))

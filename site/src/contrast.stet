@@ -15,7 +15,7 @@ const all_details: List<Detail> = [
   :number(:latent_heat), :belonging(:water), :belonging(:steam),
 ]
 
-fn Detail.value_in(self, design: Design) -> Int {
+fn Detail.value_in(self, design: Design) -> Int? {
   match self {
     :number(setting) => setting.value_in(design)
     :belonging(capacity) => capacity.belongs_to(design).units
@@ -24,7 +24,10 @@ fn Detail.value_in(self, design: Design) -> Int {
 
 pub fn Detail.text_for(self, design: Design) -> Text {
   match self {
-    :number(setting) => "{setting.label} {setting.with_unit(setting.value_in(design))}"
+    :number(setting) => match setting.value_in(design) {
+      some(value) => "{setting.label} {setting.with_unit(value)}"
+      none => "No reheat"
+    }
     :belonging(capacity) =>
       "{setting_for(capacity).label} for boiling at {capacity.belongs_to(design)} °C"
   }

@@ -17,6 +17,15 @@ pub type LatentHeat = Tenths where 1 <= it <= 3000
 // In kg/s.
 pub type Flow = Tenths where 0.1 <= it <= 2000
 pub type Tonnes = Int where 0 <= it <= 500_000
+pub type Percent = Int where 1 <= it <= 100
+
+// The part of the steam that comes back to the salt between turbines. It has its own pressure, so
+// nothing here depends on the boiling point.
+pub data Reheat { inlet: Celsius, outlet: Celsius, part: Percent, capacity: HeatCapacity }
+  where inlet <= outlet
+
+pub Reheat is Json
+pub Reheat is Fields
 
 // The salt always cools, and the water always boils. A Design may still be a bad one, which is for
 // verdict.stet to say.
@@ -39,6 +48,7 @@ pub data Design {
   // design's own, so that equal designs compare as equal.
   water_capacity_for: Celsius? = none,
   steam_capacity_for: Celsius? = none,
+  reheat: Reheat? = none,
 }
   where salt_out < salt_in
     and water_in <= boiling_point <= steam_out

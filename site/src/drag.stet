@@ -47,12 +47,14 @@ pub fn Drag.axis(self) -> Axis { Axis.around(@start).stretched_for(@design()) }
 // A pointer isn't fine enough for tenths, so the end lands on a whole degree.
 fn move_end(design: Design, setting: Setting, degrees: Int) -> Design {
   // It's within half a degree of where it was pulled to, unless a limit stops it on the way.
-  spec landed = setting.value_in(result)
-  spec pulled_to = setting.value_in(design) + 10 * degrees
-  claim landed <= pulled_to + 5 or landed == setting.limits_in(design).0
-  claim landed >= pulled_to - 5 or landed == setting.limits_in(design).1
+  claim if setting.value_in(design) is some(from) {
+    setting.value_in(result) is some(landed)
+      and (landed <= from + 10 * degrees + 5 or landed == setting.limits_in(design).0)
+      and (landed >= from + 10 * degrees - 5 or landed == setting.limits_in(design).1)
+  }
 
-  nearest_degree = (setting.value_in(design) + 5) / 10
+  tenths = setting.value_in(design) else return design
+  nearest_degree = (tenths + 5) / 10
   setting.set_in(design, 10 * (nearest_degree + degrees))
 }
 

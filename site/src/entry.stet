@@ -9,12 +9,18 @@ pub data Refusal { reason: Text }
 pub fn enter(design: Design, setting: Setting, typed: Str) -> Design fails Refusal {
   spec number = read_number(typed, setting.places)
   spec limits = setting.limits_in(design)
-  claim succeeds == (number is some(wanted) and limits.0 <= wanted <= limits.1)
+  claim succeeds
+    == (setting.value_in(design) is not none
+      and number is some(wanted)
+      and limits.0 <= wanted <= limits.1)
   claim if succeeds {
     number == setting.value_in(result)
-      and result == setting.set_in(design, setting.value_in(result))
+      and number is some(taken)
+      and result == setting.set_in(design, taken)
   }
 
+  // Another tab may have taken the reheat away.
+  if setting.value_in(design) is none { fail Refusal { reason: "This design has no reheat." } }
   value = read_number(typed, setting.places)
     else fail Refusal { reason: asked_for(setting.places, typed) }
   if value < setting.lowest or value > setting.highest {
@@ -70,6 +76,10 @@ fn out_of_order(design: Design, setting: Setting) -> Text {
     :salt_in => "The salt must arrive hotter than it leaves ({design.salt_out} °C)."
     :salt_out => "The salt must leave colder than it arrives ({design.salt_in} °C)."
     :water_in => "Water can't be above its boiling point ({design.boiling_point} °C)."
+    :reheat_in =>
+      "Reheat in can't be above Reheat out ({setting.with_unit(setting.limits_in(design).1)})."
+    :reheat_out =>
+      "Reheat out can't be below Reheat in ({setting.with_unit(setting.limits_in(design).0)})."
     else => "Steam can't be below its boiling point ({design.boiling_point} °C)."
   }
 }

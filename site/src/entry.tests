@@ -1,7 +1,7 @@
-import ./samples { plain }
+import ./samples { plain, reheated }
 
 fn refusal(setting: Setting, typed: Str) -> Text {
-  _ = enter(plain, setting, typed) catch e { return e.reason }
+  _ = enter(reheated, setting, typed) catch e { return e.reason }
   "taken"
 }
 
@@ -43,6 +43,7 @@ test "each field takes both ends of its range, and gives that range in a refusal
     (Setting.salt_capacity, "0.100", "30.000", "kJ/kg·K"),
     (Setting.water_capacity, "0.100", "30.000", "kJ/kg·K"),
     (Setting.steam_capacity, "0.100", "30.000", "kJ/kg·K"),
+    (Setting.reheat_capacity, "0.100", "30.000", "kJ/kg·K"),
     (Setting.salt_minimum, "0.0", "900.0", "°C"),
     (Setting.boiling_point, "0.0", "900.0", "°C"),
     (Setting.hot_tank, "0", "500000", "t"),
@@ -60,6 +61,8 @@ test "each end temperature can go as far as the one that limits it" {
     (Setting.salt_out, "0", "549.9"),
     (Setting.water_in, "0", "300"),
     (Setting.steam_out, "300", "900"),
+    (Setting.reheat_in, "0", "520"),
+    (Setting.reheat_out, "270", "900"),
   )
   expect refusal(setting, lowest) == "taken" and refusal(setting, highest) == "taken"
   expect refusal(setting, "900.1") == "Enter 0.0 to 900.0 °C."
@@ -76,6 +79,18 @@ test "a refusal says what's allowed" {
   expect refusal(:salt_out, "550") == "The salt must leave colder than it arrives (550.0 °C)."
   expect refusal(:water_in, "300.1") == "Water can't be above its boiling point (300.0 °C)."
   expect refusal(:steam_out, "299.9") == "Steam can't be below its boiling point (300.0 °C)."
+  expect refusal(:reheat_in, "520.1") == "Reheat in can't be above Reheat out (520.0 °C)."
+  expect refusal(:reheat_out, "269.9") == "Reheat out can't be below Reheat in (270.0 °C)."
+}
+
+test "the reheated part is a whole percent, from 1 to 100" {
+  expect refusal(:reheated_part, each("1", "100")) == "taken"
+  expect refusal(:reheated_part, each("0", "101")) == "Enter 1 to 100%."
+  expect refusal(:reheated_part, "90.5") != "taken"
+}
+
+test "an entry doesn't add reheat to a design that has none" {
+  expect enter(plain, :reheat_in, "300") fails Refusal { reason: "This design has no reheat." }
 }
 
 test "the boiling point carries an end that it passes" {
@@ -97,7 +112,8 @@ test "the boiling point carries an end that it passes" {
 }
 
 test "what a field shows reads back the same" (design: Design, setting: Setting) {
-  expect enter(design, setting, setting.format(setting.value_in(design))) == match setting {
+  value = setting.value_in(design) else return
+  expect enter(design, setting, setting.format(value)) == match setting {
     :water_capacity => Design { ..design, water_capacity_for: none }
     :steam_capacity => Design { ..design, steam_capacity_for: none }
     else => design
@@ -109,12 +125,12 @@ test "any text is either refused with a reason, or taken as the number that it s
   keys: List<u8>,
 ) {
   typed = keys.map(key => "0123456789.,-+e ".bytes[key % 16]).utf8_lossy()
-  design = enter(plain, setting, typed) catch e {
+  design = enter(reheated, setting, typed) catch e {
     expect not e.reason.is_blank()
     return
   }
 
-  expect setting.format(setting.value_in(design)).to_float()
+  expect setting.format(setting.value_in(design) else panic("no value")).to_float()
     == typed.replace(" ", "").replace(",", ".").to_float()
 }
 

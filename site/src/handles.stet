@@ -31,7 +31,7 @@ pub view Handles(design: Design, axis: Axis) {
 // The label is part of the handle, which gives a finger more to pick up.
 view Handle(ring: Ring, design: Design) {
   setting = ring.setting
-  tenths = setting.value_in(design)
+  tenths = setting.value_in(design) else return
   (lowest, highest) = setting.limits_in(design)
 
   <div

@@ -1,4 +1,5 @@
-// The heat balance. Salt and water pass through three exchangers in opposite directions.
+// The heat balance. Salt and water pass through three exchangers in opposite directions. A
+// reheater stands beside the superheater, and the two count as the third.
 //
 // A "heat" here is for one kilogram, in thousandths of a joule. That's what comes of multiplying
 // the units of a heat capacity by those of a temperature and by a percent, so it's always a whole
@@ -17,6 +18,12 @@ pub table Exchanger | title: Str    | inlet: Corner   | outlet: Corner {
   superheater       | "Superheater" | :boiling_ends   | :hot_end
 }
 
+// The hot salt divides between these, and joins again before the boiler.
+pub table Branch | title: Str {
+  superheater    | "Superheater"
+  reheater       | "Reheater"
+}
+
 // The heat that it takes to warm some percent of a kilogram.
 fn sensible_heat(capacity: HeatCapacity, from: Celsius, to: Celsius, percent: Int = 100) -> Int {
   require from <= to and 1 <= percent <= 100
@@ -25,14 +32,28 @@ fn sensible_heat(capacity: HeatCapacity, from: Celsius, to: Celsius, percent: In
   percent * capacity.units * (to.units - from.units)
 }
 
+// The heat that's gained in one branch, for each kilogram of the whole steam flow.
+pub fn branch_heat(design: Design, branch: Branch) -> Int {
+  claim 0 <= result <= 27_000_000_000
+
+  match branch {
+    :superheater => sensible_heat(design.steam_capacity, design.boiling_point, design.steam_out)
+    :reheater => match design.reheat {
+      some(reheat) =>
+        sensible_heat(reheat.capacity, reheat.inlet, reheat.outlet, percent: reheat.part)
+      none => 0
+    }
+  }
+}
+
 // The heat that a kilogram of water gains in one exchanger.
 pub fn heat_in(design: Design, exchanger: Exchanger) -> Int {
-  claim 0 <= result <= 27_000_000_000
+  claim 0 <= result <= 54_000_000_000
 
   match exchanger {
     :preheater => sensible_heat(design.water_capacity, design.water_in, design.boiling_point)
     :boiler => design.latent_heat.units * 100_000
-    :superheater => sensible_heat(design.steam_capacity, design.boiling_point, design.steam_out)
+    :superheater => branch_heat(design, :superheater) + branch_heat(design, :reheater)
   }
 }
 
@@ -94,6 +115,29 @@ pub fn shown_flow(design: Design) -> Tenths {
   salt_flow(design).rounded_up()
 }
 
+// The part of the salt that takes one branch.
+fn salt_part(design: Design, branch: Branch) -> Ratio {
+  claim 0 <= result.top <= result.bottom <= 54_000_000_000
+
+  both = heat_in(design, :superheater)
+  if both == 0 {
+    return Ratio { top: if branch == :superheater { 1 } else { 0 }, bottom: 1 }
+  }
+
+  Ratio { top: branch_heat(design, branch), bottom: both }
+}
+
+// One branch's flow as it's shown, which is rounded up as the whole is.
+pub fn branch_flow(design: Design, branch: Branch) -> Tenths {
+  claim (result.units - 1) * salt_flow(design).bottom * salt_part(design, branch).bottom
+    < 10 * salt_flow(design).top * salt_part(design, branch).top
+    <= result.units * salt_flow(design).bottom * salt_part(design, branch).bottom
+
+  (flow, part) = (salt_flow(design), salt_part(design, branch))
+  (top, bottom) = (10 * i128(flow.top) * part.top, i128(flow.bottom) * part.bottom)
+  Tenths.units(Int((top + bottom - 1) / bottom))
+}
+
 // How long the hot tank lasts with no sun to refill it.
 pub fn tank_hours(design: Design) -> Ratio {
   // In that many hours, the flow carries off exactly the kilograms that the tank held.
@@ -123,6 +167,31 @@ pub proof fn heat_is_conserved(design: Design, from: Corner, to: Corner) {
     == design.steam_flow.units * gained * flow.bottom * salt_at(design, to).bottom
 }
 
+// The same holds in each branch, with its part of the salt. That salt falls from Salt in to the
+// temperature at which it enters the boiler, so both branches leave at that one.
+pub proof fn each_branch_conserves_heat(design: Design, branch: Branch) {
+  spec flow = salt_flow(design)
+  spec part = salt_part(design, branch)
+  spec fall = salt_at(design, :hot_end).top - salt_at(design, :boiling_ends).top
+  claim 10_000 * flow.top * part.top * design.salt_capacity.units * fall
+    == design.steam_flow.units * branch_heat(design, branch) * flow.bottom * part.bottom
+      * salt_at(design, :hot_end).bottom
+}
+
+// All of the salt takes one branch or the other. An idle one gets none, unless both are idle, when
+// the superheater gets it all.
+pub proof fn salt_divides(design: Design) {
+  spec first = salt_part(design, :superheater)
+  spec second = salt_part(design, :reheater)
+  claim first.bottom == second.bottom and first.top + second.top == first.bottom
+  claim (second.top == 0) == (branch_heat(design, :reheater) == 0)
+  claim (first.top == 0) == (branch_heat(design, :superheater) == 0 and second.top > 0)
+
+  // Rounding each up adds no more than a tenth to the flow that's shown.
+  spec both = branch_flow(design, :superheater).units + branch_flow(design, :reheater).units
+  claim shown_flow(design).units <= both <= shown_flow(design).units + 1
+}
+
 // The page gives `duty` both as what the water gains and as what the salt loses. Here each side is
 // worked out from the entered numbers, as the page's working writes it.
 pub proof fn duty_is_gained_and_lost(design: Design) {
@@ -134,8 +203,15 @@ pub proof fn duty_is_gained_and_lost(design: Design) {
   spec boiling = 1000 * design.latent_heat.units
   spec superheating =
     design.steam_capacity.units * (design.steam_out.units - design.boiling_point.units)
-  claim 10 * per_megawatt * heat.top
-    == design.steam_flow.units * (warming + boiling + superheating) * heat.bottom
+  spec reheating = match design.reheat {
+    some(it) => it.part * it.capacity.units * (it.outlet.units - it.inlet.units)
+    none => 0
+  }
+
+  // The reheated part is in percent.
+  claim 100 * 10 * per_megawatt * heat.top
+    == design.steam_flow.units * (100 * (warming + boiling + superheating) + reheating)
+      * heat.bottom
 
   spec flow = salt_flow(design)
   spec cooling = design.salt_capacity.units * (design.salt_in.units - design.salt_out.units)
@@ -153,6 +229,7 @@ pub proof fn water_follows_its_heat(design: Design, exchanger: Exchanger) {
   claim match exchanger {
     :preheater => gained == 100 * design.water_capacity.units * rise
     :boiler => rise == 0 and water_at(design, exchanger.inlet) == design.boiling_point
-    :superheater => gained == 100 * design.steam_capacity.units * rise
+    :superheater =>
+      gained == 100 * design.steam_capacity.units * rise + branch_heat(design, :reheater)
   }
 }

@@ -67,7 +67,7 @@ data Mistake { typed: Text, reason: Text }
 view Field(setting: Setting) {
   var mistake: Mistake? = none
   var has_typed = false
-  live in_use = setting.format(setting.value_in(workbench.design))
+  live in_use = setting.value_in(workbench.design).map(it => setting.format(it))
   live capacity = Capacity.all.first_where(it => setting_for(it) == setting)
   live is_in_doubt = @capacity?.is_in_doubt(workbench.design) else false
 
@@ -106,6 +106,8 @@ view Field(setting: Setting) {
     @has_typed = false
   }
 
+  number = @in_use else return
+
   // If the input itself had on.input, its value would be put back after each key.
   <label class="field" class.doubted={@is_in_doubt} on.input={@has_typed = true}>
     <span>{setting.label}</span>
@@ -115,7 +117,7 @@ view Field(setting: Setting) {
       aria-label={setting.label}
       aria-invalid={@mistake is not none}
       aria-describedby="unit-{setting.name} doubt-{setting.name} mistake-{setting.name}"
-      value={@mistake?.typed else @in_use}
+      value={@mistake?.typed else number}
       on.change={enter(value)}
       on.keydown.enter={enter_if_retyped(value)}
       on.blur={enter_if_retyped(value)}
@@ -131,7 +133,7 @@ view Field(setting: Setting) {
   </label>
   if @mistake is some(mistake) {
     <p class="mistake" id="mistake-{setting.name}" role="alert">
-      "{mistake.reason} Still using {@in_use}."
+      "{mistake.reason} Still using {number}."
     </p>
   }
 }

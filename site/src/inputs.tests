@@ -7,7 +7,7 @@ with test_tabs
 test "a whole design can be typed in" {
   tab = open_tab("/")
   for setting in Setting.all {
-    enter(tab, setting.label, setting.format(setting.value_in(plain)))
+    if setting.value_in(plain) is some(value) { enter(tab, setting.label, setting.format(value)) }
   }
 
   expect figures(tab) == ["500.0 kg/s", "5.0 h", "50.0 K", "200.0 MW"]

@@ -1,7 +1,7 @@
 import json
 import test_tabs { css, open_tab }
 import ./examples { Example }
-import ./samples { plain, uneven }
+import ./samples { plain, plain_reheat, reheated, uneven }
 import ./steps { cautions_shown, copy_query, enter, figures, open_on }
 
 with test_tabs
@@ -70,6 +70,40 @@ test "a doubt that can't be read isn't taken for no doubt" {
   query = copied_query(doubted).replace("275.6", each("", "hot", "900.1", "304.24"))
   friend = open_tab("/?{query}", browser: "friend")
   expect friend.is_visible("That link doesn't hold a whole design, so nothing has changed.")
+}
+
+test "a link carries reheat, with or without doubt" {
+  design = Design { ..each(uneven, doubted), reheat: plain_reheat }
+  friend = open_tab("/?{copied_query(design)}", browser: "friend")
+  expect friend.stored(:local, "design") == json.encode(design)
+}
+
+test "a link that has only some of the reheat's numbers is refused" {
+  pairs = query_for(reheated).split('&').list().map(it => Text(it))
+  (own, rest) =
+    (pairs.filter(it => it.starts_with("reheat")), pairs.filter(it => not it.starts_with("reheat")))
+  kept = each(0..16)
+  chosen = [0, 1, 2, 3].filter(i => (kept >> i) & 1 == 1).map(i => own[i])
+  expect read_back((chosen + rest).join("&")) == match kept {
+    0 => some(plain)
+    15 => some(reheated)
+    else => none
+  }
+}
+
+test "a reheat that can't be read isn't taken for no reheat" {
+  (good, bad) = each(
+    ("reheat_in=270.0", "reheat_in=520.1"),
+    ("reheat_out=520.0", "reheat_out=900.1"),
+    ("reheated_part=80", "reheated_part=0"),
+    ("reheated_part=80", "reheated_part=80.5"),
+    ("reheat_capacity=2.500", "reheat_capacity=2.5001"),
+    (
+      "=270.0&reheat_out=520.0&reheated_part=80&reheat_capacity=2.500",
+      "=&reheat_out=&reheated_part=&reheat_capacity=",
+    ),
+  )
+  expect read_back(query_for(reheated).replace(good, bad)) is none
 }
 
 test "a link from before there was doubt opens with none" {

@@ -6,6 +6,10 @@ pub data Model {
   // For each exchanger.
   megawatts: List<F64>,
 
+  // For the superheater and the reheater.
+  branch_megawatts: List<F64>,
+  branch_flows: List<F64>,
+
   // In °C, at each end and kink.
   salt: List<F64>,
   duty: F64,
@@ -16,10 +20,17 @@ pub data Model {
 
 pub fn Model.new(design: Design) -> Model {
   (cold, boils, hot) = (F64(design.water_in), F64(design.boiling_point), F64(design.steam_out))
+  superheating = F64(design.steam_capacity) * (hot - boils)
+  reheating = match design.reheat {
+    some(it) => F64(it.part) / 100.0 * F64(it.capacity) * F64(it.outlet - it.inlet)
+    none => 0.0
+  }
+
+  both = superheating + reheating
   kilowatts = [
     F64(design.water_capacity) * (boils - cold),
     F64(design.latent_heat),
-    F64(design.steam_capacity) * (hot - boils),
+    both,
   ].map(kilojoules => F64(design.steam_flow) * kilojoules)
   flow = kilowatts.sum() / (F64(design.salt_capacity) * F64(design.salt_in - design.salt_out))
 
@@ -30,6 +41,8 @@ pub fn Model.new(design: Design) -> Model {
 
   Model {
     megawatts: kilowatts.map(heat => heat / 1000.0),
+    branch_megawatts: [superheating, reheating].map(it => F64(design.steam_flow) * it / 1000.0),
+    branch_flows: if both == 0.0 { [flow, 0.0] } else { [flow * superheating / both, flow * reheating / both] },
     duty: kilowatts.sum() / 1000.0,
     flow,
     hours: 1000.0 * F64(design.hot_tank) / flow / 3600.0,

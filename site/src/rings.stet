@@ -27,8 +27,9 @@ pub fn hot_rings(design: Design, axis: Axis) -> List<Ring> {
 }
 
 // Of two at the same temperature, the later one is further out and has the upper label.
-fn placed(settings: [Setting], design: Design, axis: Axis) -> List<Ring> {
-  heights = settings.map(it => axis.y(F64(it.value_in(design)) / 10.0))
+fn placed(wanted: [Setting], design: Design, axis: Axis) -> List<Ring> {
+  settings = wanted.filter(it => it.value_in(design) is not none)
+  heights = settings.filter_map(it => axis.y(F64(try it.value_in(design)) / 10.0))
   (labels, steps) = (label_heights(heights), insets(heights))
   List.filled_by(settings.size, i => Ring {
     setting: settings[i],

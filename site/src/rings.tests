@@ -74,8 +74,9 @@ test "a finger can move each of two rings at one temperature, by itself or by it
     tab.finger_move(css(".chart"), x, y - 48.0)
     tab.finger_up()
 
+    before = setting.value_in(level) else panic("it has no such ring")
+
     // The graph is 432 pixels high, and spans 475 K, so that's 53 K.
-    expect tab.stored(:local, "design")
-      == json.encode(setting.set_in(level, setting.value_in(level) + 530))
+    expect tab.stored(:local, "design") == json.encode(setting.set_in(level, before + 530))
   }
 }

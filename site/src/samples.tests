@@ -1,4 +1,4 @@
-import ./design { Design }
+import ./design { Design, Reheat }
 
 // A design to work out by hand. A kilogram of water gains 400 + 1,200 + 400 = 2,000 kJ, which is
 // 200 MW in all. The salt is at 300, 350, 500 and 550 °C, and so 100, 50, 200 and 90 K hotter.
@@ -17,6 +17,12 @@ pub const plain = Design {
   steam_flow: 100,
   minimum_pinch: 10,
 }
+
+// The plain design, whose reheater gives 80% × 2.5 × 250 = 500 kJ more, to make 250 MW. The salt is
+// at 300, 340, 460 and 550 °C, and so 190 and 30 K hotter than the reheater's ends. Of its 625 kg/s,
+// 4/9 goes through the superheater and 5/9 through the reheater.
+pub const plain_reheat = Reheat { inlet: 270, outlet: 520, part: 80, capacity: 2.5 }
+pub const reheated = Design { ..plain, reheat: plain_reheat }
 
 // A design in which no two numbers are alike, and rounding a figure the wrong way changes it. Its
 // shares, and their megawatts, wouldn't add up if each were rounded alone.

@@ -1,5 +1,5 @@
 // A design's numbers by name, so that fields, handles and keys can all change them in one way.
-import ./design { Capacity, Design, Tenths, Thousandths }
+import ./design { Capacity, Design, Reheat, Tenths, Thousandths }
 
 must only panic explicitly
 
@@ -17,6 +17,10 @@ pub table Setting | label: Str            | unit: Str | places: u8 | lowest: Int
   latent_heat     | "Latent heat"         | "kJ/kg"   | 1          | 10          | 30_000
   steam_capacity  | "Steam heat capacity" | "kJ/kg·K" | 3          | 100         | 30_000
   steam_flow      | "Steam flow"          | "kg/s"    | 1          | 1           | 20_000
+  reheat_in | "Reheat in" | "°C" | 1 | 0 | 9000
+  reheat_out | "Reheat out" | "°C" | 1 | 0 | 9000
+  reheated_part | "Reheated part" | "%" | 0 | 1 | 100
+  reheat_capacity | "Reheat heat capacity" | "kJ/kg·K" | 3 | 100 | 30_000
   minimum_pinch   | "Minimum pinch"       | "K"       | 1          | 1           | 2000
 }
 
@@ -25,7 +29,8 @@ pub table setting_for(capacity: Capacity) -> Setting {
   :steam => :steam_capacity
 }
 
-pub fn Setting.value_in(self, design: Design) -> Int {
+// It's none for one of the reheat's numbers, in a design that has no reheat.
+pub fn Setting.value_in(self, design: Design) -> Int? {
   match self {
     :salt_in => design.salt_in.units
     :salt_out => design.salt_out.units
@@ -39,26 +44,36 @@ pub fn Setting.value_in(self, design: Design) -> Int {
     :latent_heat => design.latent_heat.units
     :steam_capacity => design.steam_capacity.units
     :steam_flow => design.steam_flow.units
+    :reheat_in => (try design.reheat).inlet.units
+    :reheat_out => (try design.reheat).outlet.units
+    :reheated_part => (try design.reheat).part
+    :reheat_capacity => (try design.reheat).capacity.units
     :minimum_pinch => design.minimum_pinch.units
   }
 }
 
 // The lowest and highest values that keep the design's end temperatures in order.
 pub fn Setting.limits_in(self, design: Design) -> (Int, Int) {
-  claim result.0 <= @value_in(design) <= result.1
+  claim if @value_in(design) is some(value) { result.0 <= value <= result.1 }
 
   match self {
     :salt_in => (design.salt_out.units + 1, @highest)
     :salt_out => (@lowest, design.salt_in.units - 1)
     :water_in => (@lowest, design.boiling_point.units)
     :steam_out => (design.boiling_point.units, @highest)
+    :reheat_in if design.reheat is some(reheat) => (@lowest, reheat.outlet.units)
+    :reheat_out if design.reheat is some(reheat) => (reheat.inlet.units, @highest)
     else => (@lowest, @highest)
   }
 }
 
-// The design with this setting as near to `wanted` as its limits allow.
+// The design with this setting as near to `wanted` as its limits allow. It never adds reheat.
 pub fn Setting.set_in(self, design: Design, wanted: Int) -> Design {
-  claim @value_in(result) == wanted.clamp(@limits_in(design).0, @limits_in(design).1)
+  claim match @value_in(design) {
+    some(_) => @value_in(result) == wanted.clamp(@limits_in(design).0, @limits_in(design).1)
+    none => result == design
+  }
+
   claim every other: Setting {
     other == self
       or other.value_in(result) == other.value_in(design)
@@ -100,6 +115,17 @@ pub fn Setting.set_in(self, design: Design, wanted: Int) -> Design {
       steam_capacity_for: none,
     }
     :steam_flow => Design { ..design, steam_flow: Tenths.units(value) }
+    :reheat_in | :reheat_out | :reheated_part | :reheat_capacity => {
+      before = design.reheat else return design
+      reheat = match self {
+        :reheat_in => Reheat { ..before, inlet: Tenths.units(value) }
+        :reheat_out => Reheat { ..before, outlet: Tenths.units(value) }
+        :reheated_part => Reheat { ..before, part: value }
+        else => Reheat { ..before, capacity: Thousandths.units(value) }
+      }
+
+      Design { ..design, reheat }
+    }
     :minimum_pinch => Design { ..design, minimum_pinch: Tenths.units(value) }
   }
 }
@@ -111,7 +137,10 @@ pub proof fn any_design_is_reached(from: Design, to: Design, setting: Setting) {
     other == setting or other.value_in(from) == other.value_in(to)
   }
 
-  claim setting.set_in(from, setting.value_in(to)).confirmed() == to.confirmed()
+  claim match setting.value_in(to) {
+    some(value) => setting.set_in(from, value).confirmed() == to.confirmed()
+    none => from.confirmed() == to.confirmed()
+  }
 }
 
 pub proof fn confirming_changes_no_number(design: Design, setting: Setting) {
@@ -127,4 +156,6 @@ pub fn Setting.format(self, value: Int) -> Text {
   }
 }
 
-pub fn Setting.with_unit(self, value: Int) -> Text { "{@format(value)} {@unit}" }
+pub fn Setting.with_unit(self, value: Int) -> Text {
+  if @unit == "%" { "{@format(value)}%" } else { "{@format(value)} {@unit}" }
+}

@@ -1,6 +1,6 @@
 // Each exchanger's part of the heat, rounded so that the parts that are shown add up to the whole.
 import ./design { Design, Tenths }
-import ./heat { Exchanger, duty, heat_in, total_heat }
+import ./heat { Branch, Exchanger, branch_heat, duty, heat_in, total_heat }
 
 must not panic
 
@@ -26,6 +26,24 @@ pub fn megawatts(design: Design, exchanger: Exchanger) -> Tenths {
   claim result >= 0 and (result == 0 or heat_in(design, exchanger) > 0)
 
   share_of(heats_times(design.steam_flow.units, design), tenth_of_a_megawatt, exchanger)
+}
+
+// One branch's part of the third exchanger's megawatts. Both are rounded down, and a tenth that's
+// left over goes to the one that lost more, or in a tie to the superheater.
+pub fn branch_megawatts(design: Design, branch: Branch) -> Tenths {
+  spec exact = design.steam_flow.units * branch_heat(design, branch)
+  claim -1_000_000_000 < 1_000_000_000 * result.units - exact < 1_000_000_000
+  claim result >= 0 and (result == 0 or branch_heat(design, branch) > 0)
+
+  other_branch: Branch = if branch == :superheater { :reheater } else { :superheater }
+  own = design.steam_flow.units * branch_heat(design, branch)
+  other = design.steam_flow.units * branch_heat(design, other_branch)
+  left_over =
+    megawatts(design, :superheater).units - own / tenth_of_a_megawatt - other / tenth_of_a_megawatt
+  (loss, other_loss) = (own % tenth_of_a_megawatt, other % tenth_of_a_megawatt)
+  is_first = loss > other_loss or (loss == other_loss and branch == :superheater)
+  gets_one = left_over == 2 or (left_over == 1 and is_first)
+  Tenths.units(own / tenth_of_a_megawatt + if gets_one { 1 } else { 0 })
 }
 
 fn heats_times(factor: Int, design: Design) -> [Size; 3] {
@@ -59,6 +77,11 @@ pub proof fn shares_add_up(design: Design) {
     == duty(design).rounded()
 
   parts_make_whole(heats_times(1000, design), total_heat(design))
+}
+
+pub proof fn branches_add_up(design: Design) {
+  claim branch_megawatts(design, :superheater) + branch_megawatts(design, :reheater)
+    == megawatts(design, :superheater)
 }
 
 proof fn parts_make_whole(tops: [Size; 3], bottom: Size) {

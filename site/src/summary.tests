@@ -63,7 +63,7 @@ test "both lists mark a design with a caution, and say no more than tells it apa
 // A design, and one for each of its parts that differs by the least that it can.
 fn near_twins(design: Design) -> List<Design> {
   [design]
-    + Setting.all.map(it => it.set_in(design, it.value_in(design) + 1))
+    + Setting.all.filter_map(it => it.set_in(design, (try it.value_in(design)) + 1))
     + Capacity.all.flat_map(it => [design.tying(it, 250), design.tying(it, 250.1)])
 }
 

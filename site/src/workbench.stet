@@ -85,7 +85,7 @@ pub fn confirm_capacities() {
 }
 
 pub fn nudge(setting: Setting, step: Int) {
-  change(it => setting.set_in(it, setting.value_in(it) + step))
+  change(it => if setting.value_in(it) is some(value) { setting.set_in(it, value + step) } else { it })
 }
 
 // The first pointer keeps its drag, and any other is ignored.
