@@ -1,7 +1,7 @@
 // The lines of the graph, which go inside an <svg> that's 100 units each way.
 import ./axis { Axis, x_of }
 import ./design { Design }
-import ./heat { Corner, salt_at, water_at }
+import ./heat { salt_at, water_at, water_corners }
 import ./least_flow { with_least_flow }
 import ./pinch { pinch_corner }
 import ./verdict { is_pinch_too_narrow }
@@ -33,7 +33,7 @@ pub fn salt_points(design: Design, axis: Axis) -> Text {
 }
 
 fn water_points(design: Design, axis: Axis, raised_by: F64 = 0.0) -> List<Text> {
-  Corner.all.map(
+  water_corners.map(
     corner => point(x_of(design, corner), axis.y(F64(water_at(design, corner)) + raised_by))
   )
 }

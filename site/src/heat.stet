@@ -9,8 +9,18 @@ import ./ratio { Ratio }
 
 must not panic
 
-// The ends and kinks of the water's curve, in the order that the water reaches them.
-pub type Corner = cold_end | boiling_starts | boiling_ends | hot_end
+// The ends and kinks of the water's curve, and then the two ends of the reheat's line. Without
+// reheat, that line is taken to lie on the superheater's, where it adds nothing.
+pub type Corner =
+  | cold_end
+  | boiling_starts
+  | boiling_ends
+  | hot_end
+  | reheater_inlet
+  | reheater_outlet
+
+// In the order that the water reaches them.
+pub const water_corners: List<Corner> = [:cold_end, :boiling_starts, :boiling_ends, :hot_end]
 
 pub table Exchanger | title: Str    | inlet: Corner   | outlet: Corner {
   preheater         | "Preheater"   | :cold_end       | :boiling_starts
@@ -19,9 +29,9 @@ pub table Exchanger | title: Str    | inlet: Corner   | outlet: Corner {
 }
 
 // The hot salt divides between these, and joins again before the boiler.
-pub table Branch | title: Str {
-  superheater    | "Superheater"
-  reheater       | "Reheater"
+pub table Branch | title: Str    | inlet: Corner   | outlet: Corner {
+  superheater    | "Superheater" | :boiling_ends   | :hot_end
+  reheater       | "Reheater"    | :reheater_inlet | :reheater_outlet
 }
 
 // The heat that it takes to warm some percent of a kilogram.
@@ -62,8 +72,8 @@ pub fn heat_up_to(design: Design, corner: Corner) -> Int {
   match corner {
     :cold_end => 0
     :boiling_starts => heat_in(design, :preheater)
-    :boiling_ends => heat_in(design, :preheater) + heat_in(design, :boiler)
-    :hot_end => total_heat(design)
+    :boiling_ends | :reheater_inlet => heat_in(design, :preheater) + heat_in(design, :boiler)
+    :hot_end | :reheater_outlet => total_heat(design)
   }
 }
 
@@ -83,13 +93,21 @@ pub fn water_at(design: Design, corner: Corner) -> Celsius {
     :cold_end => design.water_in
     :boiling_starts | :boiling_ends => design.boiling_point
     :hot_end => design.steam_out
+    :reheater_inlet => design.reheat?.inlet else design.boiling_point
+    :reheater_outlet => design.reheat?.outlet else design.steam_out
   }
+}
+
+pub fn hottest_steam(design: Design) -> Celsius {
+  max(design.steam_out, water_at(design, :reheater_outlet))
 }
 
 // In °C. The salt's temperature is a straight line against the heat transferred.
 pub fn salt_at(design: Design, corner: Corner) -> Ratio {
   claim if corner == :cold_end { 10 * result.top == design.salt_out.units * result.bottom }
-  claim if corner == :hot_end { 10 * result.top == design.salt_in.units * result.bottom }
+  claim if corner is :hot_end | :reheater_outlet {
+    10 * result.top == design.salt_in.units * result.bottom
+  }
 
   rise = (design.salt_in.units - design.salt_out.units) * heat_up_to(design, corner)
   Ratio { top: design.salt_out.units * total_heat(design) + rise, bottom: 10 * total_heat(design) }
@@ -232,4 +250,16 @@ pub proof fn water_follows_its_heat(design: Design, exchanger: Exchanger) {
     :superheater =>
       gained == 100 * design.steam_capacity.units * rise + branch_heat(design, :reheater)
   }
+}
+
+// The reheat's line runs between its entered ends, across the whole of the last stretch. So its
+// inlet faces the salt that enters the boiler, and its outlet faces Salt in.
+pub proof fn reheat_spans_the_last_stretch(design: Design) {
+  claim if design.reheat is some(reheat) {
+    water_at(design, :reheater_inlet) == reheat.inlet
+      and water_at(design, :reheater_outlet) == reheat.outlet
+  }
+
+  claim salt_at(design, :reheater_inlet) == salt_at(design, Exchanger.boiler.outlet)
+  claim salt_at(design, :reheater_outlet) == salt_at(design, :hot_end)
 }

@@ -6,7 +6,7 @@ test "a design that's worked out by hand" {
   expect duty(plain).rounded() == 200
   expect salt_flow(plain).rounded() == 500
   expect tank_hours(plain).rounded() == 5
-  expect Corner.all.map(corner => salt_at(plain, corner).rounded()) == [300, 350, 500, 550]
+  expect water_corners.map(corner => salt_at(plain, corner).rounded()) == [300, 350, 500, 550]
 }
 
 test "a design with reheat that's worked out by hand" {
@@ -41,7 +41,7 @@ test "any design's figures agree with the model, and so are in the right units" 
   expect is_rounded_up(shown_flow(design), exact.flow)
   expect is_rounded_down(shown_hours(design), exact.hours)
   for i, flow in branch_flows(design) { expect is_rounded_up(flow, exact.branch_flows[i]) }
-  for i, corner in Corner.all {
+  for i, corner in water_corners {
     expect is_nearest(salt_at(design, corner).rounded(), exact.salt[i])
   }
 }

@@ -1,6 +1,6 @@
 // The colder the salt leaves, the less of it has to flow. This finds how cold it may leave.
 import ./design { Celsius, Design, Tenths }
-import ./heat { Corner, heat_up_to, salt_flow, total_heat, water_at }
+import ./heat { Corner, heat_in, heat_up_to, hottest_steam, salt_flow, total_heat, water_at }
 import ./pinch { gap_at }
 import ./ratio { Term }
 import ./verdict { is_accepted, is_pinch_too_narrow }
@@ -14,11 +14,17 @@ pub fn with_least_flow(design: Design) -> Design? {
     is_accepted(best) and best == Design { ..design, salt_out: best.salt_out }
   }
 
-  // The salt's outlet has no effect on the gap at the hot end.
-  if design.salt_in - design.steam_out < design.minimum_pinch { return none }
+  // The salt's outlet has no effect on the gaps at the hot end.
+  if design.salt_in - hottest_steam(design) < design.minimum_pinch { return none }
 
   // The gap widens through the boiler, so the end of boiling never sets the limit.
-  by_pinch = max(coldest_outlet(design, :cold_end), coldest_outlet(design, :boiling_starts))
+  var by_pinch = max(coldest_outlet(design, :cold_end), coldest_outlet(design, :boiling_starts))
+
+  // If both branches are idle, the reheater's inlet is at the hot end too.
+  if heat_in(design, :superheater) > 0 {
+    by_pinch = max(by_pinch, coldest_outlet(design, :reheater_inlet))
+  }
+
   salt_out = max(by_pinch, design.salt_minimum)
   if salt_out >= design.salt_in { return none }
   proof limits_are_exact(design, salt_out)
@@ -27,7 +33,7 @@ pub fn with_least_flow(design: Design) -> Design? {
 
 // The coldest that the salt may leave and still keep the minimum gap at one corner.
 fn coldest_outlet(design: Design, corner: Corner) -> Tenths {
-  require corner is :cold_end | :boiling_starts
+  require heat_up_to(design, corner) < total_heat(design)
 
   total = total_heat(design)
   gained = heat_up_to(design, corner)
@@ -56,9 +62,11 @@ proof fn limits_are_exact(design: Design, salt_out: Celsius) {
 
   spec other = Design { ..design, salt_out }
   claim is_accepted(other)
-    == (design.salt_in - design.steam_out >= design.minimum_pinch
+    == (design.salt_in - hottest_steam(design) >= design.minimum_pinch
       and salt_out >= coldest_outlet(design, :cold_end)
       and salt_out >= coldest_outlet(design, :boiling_starts)
+      and (heat_in(design, :superheater) == 0
+        or salt_out >= coldest_outlet(design, :reheater_inlet))
       and salt_out >= design.salt_minimum)
 
   spec total = total_heat(design)
@@ -73,7 +81,7 @@ proof fn limits_are_exact(design: Design, salt_out: Celsius) {
 }
 
 proof fn outlet_is_exact(design: Design, salt_out: Celsius, corner: Corner) {
-  require salt_out < design.salt_in and corner is :cold_end | :boiling_starts
+  require salt_out < design.salt_in and heat_up_to(design, corner) < total_heat(design)
 
   spec gap = gap_at(Design { ..design, salt_out }, corner)
   claim (salt_out >= coldest_outlet(design, corner))

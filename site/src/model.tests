@@ -27,11 +27,9 @@ pub fn Model.new(design: Design) -> Model {
   }
 
   both = superheating + reheating
-  kilowatts = [
-    F64(design.water_capacity) * (boils - cold),
-    F64(design.latent_heat),
-    both,
-  ].map(kilojoules => F64(design.steam_flow) * kilojoules)
+  kilowatts = [F64(design.water_capacity) * (boils - cold), F64(design.latent_heat), both].map(
+    kilojoules => F64(design.steam_flow) * kilojoules
+  )
   flow = kilowatts.sum() / (F64(design.salt_capacity) * F64(design.salt_in - design.salt_out))
 
   var salt: List<F64> = [F64(design.salt_out)]
@@ -39,14 +37,23 @@ pub fn Model.new(design: Design) -> Model {
     salt.push(salt[i] + heat / (flow * F64(design.salt_capacity)))
   }
 
+  var pinch = min(min(salt[0] - cold, salt[1] - boils), min(salt[2] - boils, salt[3] - hot))
+  if design.reheat is some(it) {
+    pinch = min(pinch, min(salt[2] - F64(it.inlet), salt[3] - F64(it.outlet)))
+  }
+
   Model {
     megawatts: kilowatts.map(heat => heat / 1000.0),
     branch_megawatts: [superheating, reheating].map(it => F64(design.steam_flow) * it / 1000.0),
-    branch_flows: if both == 0.0 { [flow, 0.0] } else { [flow * superheating / both, flow * reheating / both] },
+    branch_flows: if both == 0.0 {
+      [flow, 0.0]
+    } else {
+      [flow * superheating / both, flow * reheating / both]
+    },
     duty: kilowatts.sum() / 1000.0,
     flow,
     hours: 1000.0 * F64(design.hot_tank) / flow / 3600.0,
-    pinch: min(min(salt[0] - cold, salt[1] - boils), min(salt[2] - boils, salt[3] - hot)),
+    pinch,
     salt,
   }
 }

@@ -1,6 +1,6 @@
 // The pinch is the place where the salt is least far above the water.
 import ./design { Design, Tenths }
-import ./heat { Corner, Exchanger, heat_in, heat_up_to, salt_at, total_heat, water_at }
+import ./heat { Branch, Corner, Exchanger, heat_in, heat_up_to, salt_at, total_heat, water_at }
 import ./ratio { Ratio }
 
 must not panic
@@ -19,13 +19,20 @@ pub fn gap_at(design: Design, corner: Corner) -> Ratio {
   Ratio { top: salt.top - water_at(design, corner).units * total_heat(design), bottom: salt.bottom }
 }
 
-// Of two corners that tie, this is the colder.
+// Of two corners that tie, this is the first, and so the water's come before the reheater's.
 pub fn pinch_corner(design: Design) -> Corner {
   claim every corner: Corner { gap_at(design, result).top <= gap_at(design, corner).top }
+  claim every corner: Corner {
+    if Int(corner) < Int(result) { gap_at(design, result).top < gap_at(design, corner).top }
+  }
+
+  claim if design.reheat is none { result is not (:reheater_inlet | :reheater_outlet) }
 
   cold_half = narrower(design, :cold_end, :boiling_starts)
   hot_half = narrower(design, :boiling_ends, :hot_end)
-  narrower(design, cold_half, hot_half)
+  on_water = narrower(design, cold_half, hot_half)
+  if design.reheat is none { return on_water }
+  narrower(design, on_water, narrower(design, :reheater_inlet, :reheater_outlet))
 }
 
 fn narrower(design: Design, first: Corner, second: Corner) -> Corner {
@@ -59,4 +66,17 @@ pub proof fn nowhere_is_closer(design: Design, exchanger: Exchanger, part: Int, 
   spec first = gap_at(design, exchanger.inlet).top
   spec last = gap_at(design, exchanger.outlet).top
   prove salt - water == first * (whole - part) + last * part
+}
+
+// Nor are they closer anywhere in a branch, where the salt falls straight from Salt in to the
+// temperature at which it enters the boiler.
+pub proof fn no_branch_is_closer(design: Design, branch: Branch, part: Int, whole: Int) {
+  require 0 <= part <= whole and whole > 0
+
+  spec leaving = salt_at(design, :boiling_ends).top
+  spec salt = leaving * whole + (design.salt_in.units * total_heat(design) - leaving) * part
+  spec inlet = water_at(design, branch.inlet).units
+  spec outlet = water_at(design, branch.outlet).units
+  spec steam = (inlet * whole + (outlet - inlet) * part) * total_heat(design)
+  claim salt - steam >= gap_at(design, pinch_corner(design)).top * whole
 }

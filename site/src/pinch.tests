@@ -1,4 +1,6 @@
-import ./samples { plain }
+import ./design { Celsius, Reheat }
+import ./model { Model, is_rounded_down }
+import ./samples { plain, plain_reheat, reheated }
 
 fn found(design: Design) -> (Corner, Tenths) { (pinch_corner(design), pinch(design)) }
 
@@ -14,4 +16,24 @@ test "a tie goes to the colder corner" {
 
 test "curves that cross have a negative pinch, even if both ends are clear" {
   expect found(Design { ..plain, salt_out: 225 }) == (:boiling_starts, -10)
+}
+
+fn idle_at(celsius: Celsius) -> Reheat {
+  Reheat { ..plain_reheat, inlet: celsius, outlet: celsius }
+}
+
+test "the pinch can be at either end of the reheater, even an idle one" {
+  expect found(reheated) == (:reheater_outlet, 30)
+  expect found(Design { ..plain, reheat: idle_at(480) }) == (:reheater_inlet, 20)
+  expect found(Design { ..plain, reheat: idle_at(510) }) == (:reheater_inlet, -10)
+}
+
+test "in a tie the water's corners come first, and then the reheater's inlet" {
+  expect found(Design { ..plain, reheat: idle_at(450) }) == (:boiling_starts, 50)
+  expect found(Design { ..reheated, steam_out: 520 }) == (:hot_end, 30)
+  expect found(Design { ..plain, steam_out: 300, reheat: idle_at(540) }) == (:reheater_inlet, 10)
+}
+
+test "any design's pinch agrees with the model" (design: Design) {
+  expect is_rounded_down(pinch(design), Model(design).pinch)
 }

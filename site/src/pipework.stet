@@ -1,6 +1,6 @@
 // The tanks, exchangers and pipes. As on the graph, the cold end is on the left.
 import ./design { Design }
-import ./heat { Corner, Exchanger, salt_at, water_at }
+import ./heat { Corner, Exchanger, salt_at, water_at, water_corners }
 import ./night { Minute }
 import ./pinch { pinch, pinch_corner }
 import ./shares { megawatts, percent }
@@ -24,7 +24,7 @@ pub view Pipework(design: Design, minute: Minute) {
     <Tank title="Cold tank" x={40} tonnes={design.hot_tank - left} full={design.hot_tank}/>
     <Tank title="Hot tank" x={1030} tonnes={left} full={design.hot_tank}/>
     for exchanger in Exchanger.all { <Vessel design={design} exchanger={exchanger}/> }
-    for corner in Corner.all { <Readings design={design} corner={corner}/> }
+    for corner in water_corners { <Readings design={design} corner={corner}/> }
   </g>
 }
 

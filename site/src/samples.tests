@@ -19,8 +19,8 @@ pub const plain = Design {
 }
 
 // The plain design, whose reheater gives 80% × 2.5 × 250 = 500 kJ more, to make 250 MW. The salt is
-// at 300, 340, 460 and 550 °C, and so 190 and 30 K hotter than the reheater's ends. Of its 625 kg/s,
-// 4/9 goes through the superheater and 5/9 through the reheater.
+// at 300, 340, 460 and 550 °C, and so 190 and 30 K hotter than the reheater's ends. Of its 625
+// kg/s, 4/9 goes through the superheater and 5/9 through the reheater.
 pub const plain_reheat = Reheat { inlet: 270, outlet: 520, part: 80, capacity: 2.5 }
 pub const reheated = Design { ..plain, reheat: plain_reheat }
 

@@ -4,24 +4,24 @@ import ./design { Capacity, Design, Reheat, Tenths, Thousandths }
 must only panic explicitly
 
 // A setting's value is counted in its last decimal place, so 565.0 °C is 5650.
-pub table Setting | label: Str            | unit: Str | places: u8 | lowest: Int | highest: Int {
-  salt_in         | "Salt in"             | "°C"      | 1          | 0           | 9000
-  salt_out        | "Salt out"            | "°C"      | 1          | 0           | 9000
-  salt_capacity   | "Salt heat capacity"  | "kJ/kg·K" | 3          | 100         | 30_000
-  salt_minimum    | "Salt minimum"        | "°C"      | 1          | 0           | 9000
-  hot_tank        | "Hot tank holds"      | "t"       | 0          | 0           | 500_000
-  water_in        | "Water in"            | "°C"      | 1          | 0           | 9000
-  boiling_point   | "Boiling point"       | "°C"      | 1          | 0           | 9000
-  steam_out       | "Steam out"           | "°C"      | 1          | 0           | 9000
-  water_capacity  | "Water heat capacity" | "kJ/kg·K" | 3          | 100         | 30_000
-  latent_heat     | "Latent heat"         | "kJ/kg"   | 1          | 10          | 30_000
-  steam_capacity  | "Steam heat capacity" | "kJ/kg·K" | 3          | 100         | 30_000
-  steam_flow      | "Steam flow"          | "kg/s"    | 1          | 1           | 20_000
-  reheat_in | "Reheat in" | "°C" | 1 | 0 | 9000
-  reheat_out | "Reheat out" | "°C" | 1 | 0 | 9000
-  reheated_part | "Reheated part" | "%" | 0 | 1 | 100
-  reheat_capacity | "Reheat heat capacity" | "kJ/kg·K" | 3 | 100 | 30_000
-  minimum_pinch   | "Minimum pinch"       | "K"       | 1          | 1           | 2000
+pub table Setting | label: Str             | unit: Str | places: u8 | lowest: Int | highest: Int {
+  salt_in         | "Salt in"              | "°C"      | 1          | 0           | 9000
+  salt_out        | "Salt out"             | "°C"      | 1          | 0           | 9000
+  salt_capacity   | "Salt heat capacity"   | "kJ/kg·K" | 3          | 100         | 30_000
+  salt_minimum    | "Salt minimum"         | "°C"      | 1          | 0           | 9000
+  hot_tank        | "Hot tank holds"       | "t"       | 0          | 0           | 500_000
+  water_in        | "Water in"             | "°C"      | 1          | 0           | 9000
+  boiling_point   | "Boiling point"        | "°C"      | 1          | 0           | 9000
+  steam_out       | "Steam out"            | "°C"      | 1          | 0           | 9000
+  water_capacity  | "Water heat capacity"  | "kJ/kg·K" | 3          | 100         | 30_000
+  latent_heat     | "Latent heat"          | "kJ/kg"   | 1          | 10          | 30_000
+  steam_capacity  | "Steam heat capacity"  | "kJ/kg·K" | 3          | 100         | 30_000
+  steam_flow      | "Steam flow"           | "kg/s"    | 1          | 1           | 20_000
+  reheat_in       | "Reheat in"            | "°C"      | 1          | 0           | 9000
+  reheat_out      | "Reheat out"           | "°C"      | 1          | 0           | 9000
+  reheated_part   | "Reheated part"        | "%"       | 0          | 1           | 100
+  reheat_capacity | "Reheat heat capacity" | "kJ/kg·K" | 3          | 100         | 30_000
+  minimum_pinch   | "Minimum pinch"        | "K"       | 1          | 1           | 2000
 }
 
 pub table setting_for(capacity: Capacity) -> Setting {

@@ -1,18 +1,22 @@
 // What a narrow pinch costs. The closer the curves, the larger an exchanger has to be.
 import ./design { Design }
-import ./heat { Exchanger, duty, heat_in, total_heat }
+import ./heat { Branch, Corner, Exchanger, branch_heat, duty, heat_in, total_heat }
 import ./pinch { gap_at, pinch_corner }
 
-// The three exchangers' total UA, in MW/K. It's none if the curves touch, when no size is enough.
+// The exchangers' total UA, in MW/K. It's none if the curves touch, when no size is enough.
 pub fn conductance(design: Design) -> F64? {
   if gap_at(design, pinch_corner(design)).top <= 0 { return none }
-  Exchanger.all.sum(exchanger => conductance_of(design, exchanger))
+
+  // The two branches have different gaps, so each is sized by itself.
+  [Exchanger.preheater, :boiler].sum(
+    it => conductance_of(design, heat_in(design, it), it.inlet, it.outlet)
+  ) + Branch.all.sum(it => conductance_of(design, branch_heat(design, it), it.inlet, it.outlet))
 }
 
-fn conductance_of(design: Design, exchanger: Exchanger) -> F64 {
-  share = F64(heat_in(design, exchanger)) / F64(total_heat(design))
-  inlet_gap = gap_at(design, exchanger.inlet).to_float()
-  outlet_gap = gap_at(design, exchanger.outlet).to_float()
+fn conductance_of(design: Design, heat: Int, inlet: Corner, outlet: Corner) -> F64 {
+  share = F64(heat) / F64(total_heat(design))
+  inlet_gap = gap_at(design, inlet).to_float()
+  outlet_gap = gap_at(design, outlet).to_float()
   duty(design).to_float() * share / log_mean(inlet_gap, outlet_gap)
 }
 

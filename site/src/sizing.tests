@@ -1,8 +1,13 @@
-import ./samples { plain }
+import ./samples { plain, reheated }
 
 test "the size is each duty over its log-mean gap" {
   // 40 / 72.135 + 120 / 108.202 + 40 / 137.757
   expect conductance(plain)?.to_fixed(3) == "1.954"
+}
+
+test "the superheater and the reheater are each sized by their own gaps" {
+  // 40 / 65.481 + 120 / 86.562 + 40 / 121.662 + 50 / 86.682
+  expect conductance(reheated)?.to_fixed(3) == "2.903"
 }
 
 test "parallel curves have the mean of their one gap" { expect log_mean(20.0, 20.0) == 20.0 }

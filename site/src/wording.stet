@@ -1,15 +1,17 @@
 // The words and figures that describe a design, which several parts of the page share.
 import ./design { Design, Tenths }
-import ./heat { Corner, shown_flow, shown_hours }
+import ./heat { Corner, heat_in, hottest_steam, shown_flow, shown_hours, water_at }
 import ./least_flow { with_least_flow }
 import ./pinch { gap_at, pinch, pinch_corner }
 import ./verdict { is_accepted, is_pinch_too_narrow, is_salt_too_cold }
 
 pub table place(corner: Corner) -> Str {
-  :cold_end       => "at the cold end"
-  :boiling_starts => "where boiling starts"
-  :boiling_ends   => "where boiling ends"
-  :hot_end        => "at the hot end"
+  :cold_end        => "at the cold end"
+  :boiling_starts  => "where boiling starts"
+  :boiling_ends    => "where boiling ends"
+  :hot_end         => "at the hot end"
+  :reheater_inlet  => "at the reheater's inlet"
+  :reheater_outlet => "at the reheater's outlet"
 }
 
 pub fn ends(design: Design) -> Text {
@@ -57,10 +59,15 @@ pub fn advice(design: Design) -> Text {
 }
 
 // The coolest that the salt can arrive if any flow is to be enough. It has to be able to cool by a
-// tenth of a degree, and still be clear of the boiling water and of its own minimum.
+// tenth of a degree, and still be clear of the boiling water and of its own minimum. Unless
+// both branches are idle, it has cooled a little by the reheater's inlet too.
 fn coolest_inlet(design: Design) -> Tenths {
-  floor = max(design.boiling_point + design.minimum_pinch, design.salt_minimum)
-  max(design.steam_out + design.minimum_pinch, floor + 0.1)
+  var floor = max(design.boiling_point + design.minimum_pinch, design.salt_minimum)
+  if heat_in(design, :superheater) > 0 {
+    floor = max(floor, water_at(design, :reheater_inlet) + design.minimum_pinch)
+  }
+
+  max(hottest_steam(design) + design.minimum_pinch, floor + 0.1)
 }
 
 test "some flow is enough from the inlet temperature that's advised" (design: Design) {

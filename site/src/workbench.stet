@@ -85,7 +85,11 @@ pub fn confirm_capacities() {
 }
 
 pub fn nudge(setting: Setting, step: Int) {
-  change(it => if setting.value_in(it) is some(value) { setting.set_in(it, value + step) } else { it })
+  change(it => if setting.value_in(it) is some(value) {
+    setting.set_in(it, value + step)
+  } else {
+    it
+  })
 }
 
 // The first pointer keeps its drag, and any other is ignored.
