@@ -10,6 +10,7 @@
   --salt: light-dark(#b95800, #ffa94d);
   --salt-line: light-dark(#e07410, #ffa94d);
   --water: light-dark(#2748c4, #8fa9ff);
+  --reheat: light-dark(#a3249b, #f394ea);
   --good: light-dark(#0f7350, #5cd6a4);
   --caution: light-dark(#835700, #f2c94c);
   --bad: light-dark(#c01a3e, #ff8098);
@@ -23,6 +24,7 @@ p, dl, dd, ul { margin: 0; }
 .tone-preheater { --tone: light-dark(#2a9db5, #5cc8de); }
 .tone-boiler { --tone: var(--water); }
 .tone-superheater { --tone: light-dark(#9a5fd0, #cda0f5); }
+.tone-reheater { --tone: var(--reheat); }
 .tone-plain { --tone: var(--foreground); }
 
 .page { max-width: 96rem; margin: 0 auto; padding: 1rem 1.5rem 3rem; }

@@ -120,3 +120,15 @@ pub fn Design.boiling_at(self, boiling_point: Celsius) -> Design {
     .tying(:water, Capacity.water.belongs_to(self))
     .tying(:steam, Capacity.steam.belongs_to(self))
 }
+
+// New reheat starts between the boiling point and Steam out. Reheat that's already there stays.
+pub fn Design.with_reheat(self) -> Design {
+  claim result == Design { ..self, reheat: result.reheat }
+  claim result.reheat is some(reheat) and match @reheat {
+    some(before) => reheat == before
+    none => reheat.inlet == @boiling_point and reheat.outlet == @steam_out and reheat.part == 90 and reheat.capacity == 2.25
+  }
+
+  if @reheat is not none { return self }
+  Design { ..self, reheat: Reheat { inlet: @boiling_point, outlet: @steam_out, part: 90, capacity: 2.25 } }
+}

@@ -8,6 +8,11 @@
 .group { display: grid; gap: 0.3rem; align-content: start; }
 h2 { padding-bottom: 0.15rem; border-bottom: 1px solid var(--rule); color: var(--tone); font-size: 1.1rem; }
 
+.switch { position: relative; display: flex; align-items: center; gap: 0.5rem; width: fit-content; color: inherit; font: inherit; }
+
+/* Like a held button in style.css, it still gets its click if ending an entry moves it. */
+.switch:active::before { content: ""; position: absolute; inset: -16rem 0; z-index: 10; }
+
 .field {
   display: grid;
   grid-template-columns: 1fr 4.6rem 2.9rem;
@@ -17,8 +22,8 @@ h2 { padding-bottom: 0.15rem; border-bottom: 1px solid var(--rule); color: var(-
   font-weight: 400;
 }
 .field > * { grid-area: auto; }
-input, select { width: 100%; min-width: 0; min-height: 1.9rem; height: auto; padding: 0 0.45rem; background-color: var(--paper); }
-input { text-align: right; }
+.field :is(input, select) { width: 100%; min-width: 0; min-height: 1.9rem; height: auto; padding: 0 0.45rem; background-color: var(--paper); }
+.field input { text-align: right; }
 .field > select { grid-column: span 2; align-items: center; }
 .unit { color: var(--muted-foreground); font-size: 0.75rem; }
 .mistake { color: var(--bad); font-size: 0.8rem; }

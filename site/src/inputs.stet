@@ -22,6 +22,19 @@ pub view Inputs() {
       <PressureField/>
       <Fields settings={[:boiling_point, :latent_heat, :minimum_pinch]}/>
     </div>
+    <div class="group">
+      <h2 class="tone-reheater">
+        <label class="switch">
+          <input
+            type="checkbox"
+            checked={workbench.design.reheat is not none}
+            on.change={workbench.set_reheat(checked)}
+          />
+          "Reheat"
+        </label>
+      </h2>
+      <Fields settings={[:reheat_in, :reheat_out, :reheated_part, :reheat_capacity]}/>
+    </div>
   </section>
 }
 
@@ -106,6 +119,7 @@ view Field(setting: Setting) {
     @has_typed = false
   }
 
+  // With no reheat, its fields draw nothing. They're still here to tell of a refused entry.
   number = @in_use else return
 
   // If the input itself had on.input, its value would be put back after each key.

@@ -31,6 +31,12 @@ pub fn open_example(tab: BrowserTab, example: Example) {
   tab.click(example.title)
 }
 
+pub fn open_reheated_tower() -> BrowserTab {
+  tab = open_tab("/")
+  open_example(tab, :with_reheat)
+  tab
+}
+
 pub fn earlier_entries(tab: BrowserTab) -> List<Text> {
   tab.click("Earlier designs")
   entries = tab.texts(css("[role=menuitem] .summary"))

@@ -74,6 +74,10 @@ fn follow_other_tab() {
 
 pub fn use_least_flow() { change(it => with_least_flow(it) else it) }
 
+pub fn set_reheat(is_wanted: Bool) {
+  change(it => if is_wanted { it.with_reheat() } else { Design { ..it, reheat: none } })
+}
+
 // A tab that was frozen mustn't vouch for numbers that it never showed.
 pub fn confirm_capacities() {
   shown = @design

@@ -7,6 +7,11 @@ pub view Working(design: Design) {
   heat = "{duty(design).rounded()} MW"
   warming = "{design.water_capacity} × {design.boiling_point - design.water_in}"
   superheating = "{design.steam_capacity} × {design.steam_out - design.boiling_point}"
+  reheating = match design.reheat {
+    some(it) => " + {it.part}% × {it.capacity} × {it.outlet - it.inlet}"
+    none => ""
+  }
+
   cooling = "{design.salt_capacity} × {design.salt_in - design.salt_out}"
 
   <section class="chapter">
@@ -14,7 +19,7 @@ pub view Working(design: Design) {
       <hgroup>
         <h2>"The working"</h2>
         <p>
-          "Each heat capacity is a mean over its range. There's no heat loss, pressure drop or reheat. "
+          "Each heat capacity is a mean over its range. There's no heat loss or pressure drop. "
           "The sums use the exact salt flow, which is shown rounded up."
         </p>
       </hgroup>
@@ -23,7 +28,7 @@ pub view Working(design: Design) {
       <div class="tone-water">
         <dt>"The water gains {heat}"</dt>
         <dd>
-          "{design.steam_flow} kg/s × ({warming} + {design.latent_heat} + {superheating}) kJ/kg"
+          "{design.steam_flow} kg/s × ({warming} + {design.latent_heat} + {superheating}{reheating}) kJ/kg"
         </dd>
       </div>
       <div class="tone-salt">
