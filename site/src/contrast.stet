@@ -1,5 +1,5 @@
-// What tells the designs in a list apart. Each entry gives its four end temperatures, so it only
-// needs more when another has the same ends.
+// What tells the designs in a list apart. Each entry gives its four end temperatures and says
+// if it has reheat, so it only needs more when another begins the same way.
 import ./design { Capacity, Design }
 import ./setting { Setting, setting_for }
 
@@ -12,7 +12,7 @@ pub type Detail = number(Setting) | belonging(Capacity)
 const all_details: List<Detail> = [
   :number(:boiling_point), :number(:minimum_pinch), :number(:salt_minimum), :number(:steam_flow),
   :number(:hot_tank), :number(:salt_capacity), :number(:water_capacity), :number(:steam_capacity),
-  :number(:latent_heat), :belonging(:water), :belonging(:steam),
+  :number(:latent_heat), :belonging(:water), :belonging(:steam), :number(:reheated_part), :number(:reheat_in), :number(:reheat_out), :number(:reheat_capacity),
 ]
 
 fn Detail.value_in(self, design: Design) -> Int? {
@@ -33,16 +33,17 @@ pub fn Detail.text_for(self, design: Design) -> Text {
   }
 }
 
-fn has_same_ends(design: Design, other: Design) -> Bool {
+fn begins_alike(design: Design, other: Design) -> Bool {
   design.salt_in == other.salt_in
     and design.salt_out == other.salt_out
     and design.water_in == other.water_in
     and design.steam_out == other.steam_out
+    and (design.reheat is none) == (other.reheat is none)
 }
 
 // One difference is enough for a pair, which keeps the entries short.
 fn telling_detail(design: Design, other: Design) -> Detail? {
-  if not has_same_ends(design, other) { return none }
+  if not begins_alike(design, other) { return none }
   all_details.first_where(it => it.value_in(design) != it.value_in(other))
 }
 
@@ -63,11 +64,11 @@ pub fn details(design: Design, listed: [Design]) -> List<Detail> {
 pub proof fn no_two_read_alike(listed: [Design], one: Design, other: Design) {
   require listed.has(one) and listed.has(other) and one != other
 
-  claim not has_same_ends(one, other) or any detail in details(one, listed) {
+  claim not begins_alike(one, other) or any detail in details(one, listed) {
     details(other, listed).has(detail) and detail.text_for(one) != detail.text_for(other)
   }
 
-  if has_same_ends(one, other) {
+  if begins_alike(one, other) {
     if telling_detail(one, other) is some(detail) {
       prove details(one, listed).has(detail) and details(other, listed).has(detail)
       detail_reads_differently(detail, one, other)

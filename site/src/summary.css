@@ -3,3 +3,4 @@
 .title { width: 100%; }
 small { color: var(--muted-foreground); font-size: 0.8rem; font-weight: 400; }
 .mark { display: flex; align-items: center; gap: 0.25rem; color: var(--caution); font-weight: 600; }
+.reheat { color: var(--reheat); font-weight: 600; }

@@ -8,6 +8,7 @@ import ./design { Design }
 pub view Summary(title: Str, design: Design, listed: List<Design>) {
   <span class="summary">
     <span class="title">{title}</span>
+    if design.reheat is not none { " " <small class="reheat">"With reheat"</small> }
     if not cautions(design).is_empty() {
       " "
       <small class="mark"><Icon name={icons.triangle_alert}/>"Caution"</small>

@@ -1,9 +1,9 @@
 import json
 import test_tabs { BrowserTab, css, open_tab }
 import ./design { Capacity, Design }
-import ./samples { plain }
+import ./samples { plain, reheated }
 import ./setting { Setting }
-import ./steps { earlier_entries, enter, open_example }
+import ./steps { earlier_entries, enter, figures, open_example, open_reheated_tower }
 
 with test_tabs
 
@@ -60,6 +60,30 @@ test "both lists mark a design with a caution, and say no more than tells it apa
   }
 }
 
+test "both lists say when a design has reheat, even if it's the only one" {
+  tab = open_with_lists([reheated])
+  expect tab.texts(css("tbody .summary"))
+    == ["1. Salt 550.0 → 300.0, water 200.0 → 460.0 °C With reheat"]
+  expect earlier_entries(tab)
+    == ["Salt 550.0 → 300.0, water 200.0 → 460.0 °C, 625.0 kg/s With reheat"]
+}
+
+test "kept designs show the part that's reheated, and open with it" {
+  tab = open_reheated_tower()
+  tab.click("Keep this design")
+  enter(tab, "Reheated part", "80")
+  for target in ["Keep this design", "Reheat", "Keep this design"] { tab.click(target) }
+  tab.reload()
+  expect tab.texts(css("tbody tr > :nth-child(4)")) == ["878.9", "865.1", "754.9"]
+  expect tab.texts(css("tbody .summary")) == [
+    "1. Salt 565.0 → 320.0, water 245.0 → 520.0 °C With reheat Reheated part 90%",
+    "2. Salt 565.0 → 320.0, water 245.0 → 520.0 °C With reheat Reheated part 80%",
+    "3. Salt 565.0 → 320.0, water 245.0 → 520.0 °C",
+  ]
+  tab.click("Open design 1")
+  expect tab.value("Reheated part") == "90" and figures(tab)[0] == "878.9 kg/s"
+}
+
 // A design, and one for each of its parts that differs by the least that it can.
 fn near_twins(design: Design) -> List<Design> {
   [design]
@@ -68,7 +92,9 @@ fn near_twins(design: Design) -> List<Design> {
 }
 
 test "no two designs in either list read alike, whatever they differ in" {
-  designs = near_twins(plain)
+  // An idle reheater changes no figure, so only the words can tell it from the plain design.
+  idle = Setting.reheat_out.set_in(reheated, 2700)
+  designs = near_twins(plain) + near_twins(reheated) + [idle]
   tab = open_with_lists(designs)
   tab.resize(1280, 4000)
   rows = tab.texts(css("tbody tr")).map(row => Text(row.cut(' ').1 else panic("no number")))
@@ -76,7 +102,7 @@ test "no two designs in either list read alike, whatever they differ in" {
 }
 
 test "the longest entries fit a phone" {
-  tab = open_with_lists(near_twins(plain.tying(:water, 200)))
+  tab = open_with_lists(near_twins(each(plain, reheated).tying(:water, 200)))
   tab.resize(360, 800)
   tab.focus("Open design 1")
   longest = css("tbody tr > :first-child", showing: "Steam heat capacity for boiling at 300.0 °C")
