@@ -1,11 +1,11 @@
 // Where things go on the graph, in percent from its top left corner.
 import ./design { Design }
-import ./heat { Corner, heat_up_to, total_heat, water_at }
+import ./heat { Corner, heat_up_to, hottest_steam, total_heat, water_at }
 
 // The temperatures at the bottom and top of the graph, in °C.
 pub data Axis { low: Int, high: Int } where low < high
 
-// Whether both curves are on the graph, and so is the band that the salt has to stay out of.
+// Whether the curves are on the graph, the reheat's too, and so are the bands that the salt has to stay out of.
 spec fn holds(axis: Axis, design: Design) -> Bool {
   10 * axis.low <= design.salt_out.units
     and design.salt_in.units <= 10 * axis.high
@@ -15,7 +15,7 @@ spec fn holds(axis: Axis, design: Design) -> Bool {
     }
 }
 
-// An axis that holds both curves, with room for the labels at their ends.
+// An axis that holds the curves, with room for the labels at their ends.
 pub fn Axis.around(design: Design) -> Axis {
   claim holds(result, design) and design.salt_minimum.units <= 10 * result.high
 
@@ -25,17 +25,19 @@ pub fn Axis.around(design: Design) -> Axis {
   Axis { low: (low - margin).floor_div(25) * 25, high: (high + margin).ceil_div(25) * 25 }
 }
 
-// This axis, made just long enough to hold both curves.
+// This axis, made just long enough to hold the curves.
 pub fn Axis.stretched_for(self, design: Design) -> Axis {
   claim holds(result, design) and result.low <= @low and result.high >= @high
 
   Axis { low: min(@low, coldest(design)), high: max(@high, hottest(design)) }
 }
 
-fn coldest(design: Design) -> Int { min(design.salt_out, design.water_in).to_int(:floor) }
+fn coldest(design: Design) -> Int {
+  min(design.salt_out, min(design.water_in, water_at(design, :reheater_inlet))).to_int(:floor)
+}
 
 fn hottest(design: Design) -> Int {
-  max(design.salt_in, design.steam_out + design.minimum_pinch).to_int(:ceiling)
+  max(design.salt_in, hottest_steam(design) + design.minimum_pinch).to_int(:ceiling)
 }
 
 pub fn Axis.span(self) -> F64 { F64(@high - @low) }
@@ -61,9 +63,9 @@ pub fn x_of(design: Design, corner: Corner) -> F64 {
   100.0 * F64(heat_up_to(design, corner)) / F64(total_heat(design))
 }
 
-test "every end of both curves is on the graph" (design: Design) {
+test "every end of the curves is on the graph" (design: Design) {
   axis = Axis.around(design)
-  for end in [design.salt_in, design.salt_out, design.water_in, design.steam_out] {
+  for end in Corner.all.map(it => water_at(design, it)) + [design.salt_in, design.salt_out] {
     expect 0.0 < axis.y(F64(end)) < 100.0
   }
 

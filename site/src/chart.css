@@ -8,6 +8,7 @@
 .legend li::before { content: ""; width: 1.1rem; }
 .key-salt::before { border-top: 3px solid var(--salt-line); }
 .key-water::before { border-top: 3px solid var(--water); }
+.key-reheat::before { border-top: 3px dashed var(--reheat); }
 .key-band::before { border-top: 10px solid var(--water); opacity: 0.2; }
 .key-band.too-narrow::before { border-color: var(--bad); }
 .key-least::before { border-top: 2px dashed var(--salt-line); }
@@ -65,6 +66,10 @@
 .shares .tone-boiler { flex-shrink: 1000; }
 .shares dt, .shares span { color: var(--muted-foreground); font-size: 0.78rem; }
 .shares span { display: block; white-space: nowrap; }
+
+/* The third title may take two lines. If the graph gave up the room, it would move during a drag. */
+.shares.reheated { min-height: 5rem; }
+.shares.reheated .tone-superheater dt { min-width: 6.2em; }
 .shares strong { font: 600 1.35rem/1.1 var(--font-heading); }
 
 @media (max-width: 34rem) {

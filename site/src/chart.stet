@@ -40,6 +40,7 @@ view Legend(design: Design) {
   <ul class="legend">
     <li class="key-salt">"Salt"</li>
     <li class="key-water">"Water"</li>
+    if design.reheat is not none { <li class="key-reheat">"Reheat"</li> }
     <li class="key-band" class.too-narrow={is_pinch_too_narrow(design)}>"Minimum pinch"</li>
     <li class="key-least">"Least flow"</li>
   </ul>
@@ -105,10 +106,10 @@ view HeatAxis(design: Design) {
     </div>
     <p><span>"0"</span><span>"Heat transferred"</span><span>"{duty(design).rounded()} MW"</span></p>
   </div>
-  <dl class="shares">
+  <dl class="shares" class.reheated={design.reheat is not none}>
     for exchanger in Exchanger.all {
       <div class="tone-{exchanger.name}" style.flex-basis="{length_of(design, exchanger)}%">
-        <dt>{exchanger.title}</dt>
+        <dt>{wording.share_title(design, exchanger)}</dt>
         <dd>
           <strong>"{percent(design, exchanger)}%"</strong>" "
           <span>"{megawatts(design, exchanger)} MW"</span>

@@ -1,5 +1,6 @@
 import test_tabs { BrowserTab, css }
-import ./steps { enter, open_plain, open_uneven }
+import ./samples { reheated }
+import ./steps { enter, open_on, open_plain, open_uneven }
 
 with test_tabs
 
@@ -21,6 +22,29 @@ test "the lines are drawn where the design puts them" {
   expect drawn(tab, "keep-out")[4..] == ["100% 470.0", "80% 310.0", "20% 310.0", "0% 210.0"]
   expect tab.attribute(css(".plot .pinch"), "x1") == "20" and tab.is_visible("Pinch 50.0 K")
   expect tab.attribute(css(".too-cold"), "style") == "top: 80%;"
+}
+
+test "the reheat has its own line and band, across the whole of the last stretch" {
+  tab = open_on(reheated)
+  expect drawn(tab, "salt") == ["0% 300.0", "100% 550.0"]
+  expect drawn(tab, "water") == ["0% 200.0", "16% 300.0", "64% 300.0", "100% 460.0"]
+  expect drawn(tab, "reheat") == ["64% 270.0", "100% 520.0"]
+  expect drawn(tab, "keep-out + .keep-out")[2..] == ["100% 530.0", "64% 280.0"]
+  expect tab.texts(css(".shares dt")) == ["Preheater", "Boiler", "Superheater and reheater"]
+  expect tab.count(css(".key-reheat")) == 1
+  tab.click("Reheat")
+  expect tab.count(css(".chart .reheat, .keep-out + .keep-out, .key-reheat")) == 0
+}
+
+test "the marker and the close-up follow the pinch into the reheater" {
+  tab = open_on(reheated)
+  expect marker(tab) == ["100.0% 550.0", "100.0% 520.0"]
+  expect tab.texts(css(".close-up span")) == ["Salt 550.0 °C", "Reheat 520.0 °C"]
+  enter(tab, "Reheat in", "520")
+  expect marker(tab) == ["80.0% 500.0", "80.0% 520.0"]
+  expect tab.texts(css(".close-up span")) == ["Salt 500.0 °C", "Reheat 520.0 °C"]
+  expect tab.attribute(css(".close-up svg"), "viewBox") == "74 0 12 100"
+  expect tab.count(css(".plot .too-narrow .keep-out")) == 2
 }
 
 test "the shares are labeled, and three thirds make a hundred" {

@@ -11,6 +11,7 @@ const reach = 6.0
 pub view CloseUp(design: Design) {
   corner = pinch_corner(design)
   water = water_at(design, corner)
+  is_reheat = corner is :reheater_inlet | :reheater_outlet
 
   // This is rounded as the pinch is, so the two temperatures differ by just the pinch that's shown.
   salt = salt_at(design, corner).rounded_down()
@@ -27,8 +28,8 @@ pub view CloseUp(design: Design) {
     <span class="tone-salt" class.upper={salt >= water} style.top="{axis.y(F64(salt))}%">
       "Salt {salt} °C"
     </span>
-    <span class="tone-water" class.upper={salt < water} style.top="{axis.y(F64(water))}%">
-      "Water {water} °C"
+    <span class={if is_reheat { "tone-reheater" } else { "tone-water" }} class.upper={salt < water} style.top="{axis.y(F64(water))}%">
+      if is_reheat { "Reheat {water} °C" } else { "Water {water} °C" }
     </span>
     <figcaption>"The pinch, close up"</figcaption>
   </figure>

@@ -1,6 +1,6 @@
 // The words and figures that describe a design, which several parts of the page share.
 import ./design { Design, Tenths }
-import ./heat { Corner, heat_in, hottest_steam, shown_flow, shown_hours, water_at }
+import ./heat { Corner, Exchanger, heat_in, hottest_steam, shown_flow, shown_hours, water_at }
 import ./least_flow { with_least_flow }
 import ./pinch { gap_at, pinch, pinch_corner }
 import ./verdict { is_accepted, is_pinch_too_narrow, is_salt_too_cold }
@@ -12,6 +12,11 @@ pub table place(corner: Corner) -> Str {
   :hot_end         => "at the hot end"
   :reheater_inlet  => "at the reheater's inlet"
   :reheater_outlet => "at the reheater's outlet"
+}
+
+pub fn share_title(design: Design, exchanger: Exchanger) -> Str {
+  has_both = exchanger == :superheater and design.reheat is not none
+  if has_both { "Superheater and reheater" } else { exchanger.title }
 }
 
 pub fn ends(design: Design) -> Text {
