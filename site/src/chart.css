@@ -23,6 +23,8 @@
 .tick { left: calc(-1 * var(--left)); border-top: 1px solid color-mix(in srgb, var(--rule) 70%, transparent); }
 .tick span { position: absolute; bottom: 0; }
 
+.leader { right: calc(-1 * var(--ring-size)); border-top: 1.5px dotted var(--reheat); }
+
 .too-cold {
   --tone: var(--muted-foreground);
   bottom: 0;
@@ -52,6 +54,7 @@
 }
 .pinch-tag.leftward { translate: max(-100% - var(--offset), var(--ring-size) - var(--across) * 1cqw) calc(-100% - 0.2rem); border-radius: 0.7rem 0.7rem 0; }
 .pinch-tag.beside-handle { --offset: 2.2rem; }
+.pinch-tag.beside-handle.leftward { --offset: 3rem; }
 .broken { --tone: var(--bad); }
 
 .heat-axis { margin: 0 var(--right) 0 var(--left); }
@@ -61,7 +64,7 @@
 
 /* A label that's wider than its part of the bar takes the room from the boiler's, which is between
    the others. If that isn't enough, the labels spread into the margins. */
-.shares { display: flex; justify-content: center; gap: 0; margin: 0.6rem var(--right) 0 var(--left); }
+.shares { display: flex; align-items: start; justify-content: center; gap: 0; margin: 0.6rem var(--right) 0 var(--left); }
 .shares div { display: block; min-width: min-content; padding-inline: 0.4rem; border-left: 4px solid var(--tone); }
 .shares .tone-boiler { flex-shrink: 1000; }
 .shares dt, .shares span { color: var(--muted-foreground); font-size: 0.78rem; }

@@ -6,7 +6,7 @@ import ./design { Design }
 import ./handles { Handles }
 import ./heat { Exchanger, duty, salt_at, water_at }
 import ./pinch { pinch, pinch_corner }
-import ./rings { cold_rings }
+import ./rings { cold_rings, tag_height }
 import ./shares { megawatts, percent }
 import ./verdict { is_pinch_too_narrow, is_salt_too_cold }
 import ./wording
@@ -47,6 +47,8 @@ view Legend(design: Design) {
 }
 
 view Backdrop(design: Design, axis: Axis) {
+  rings = cold_rings(design, axis)
+
   <div
     class="boiling"
     style.left="{x_of(design, :boiling_starts)}%"
@@ -55,11 +57,20 @@ view Backdrop(design: Design, axis: Axis) {
   for tick in axis.ticks() {
     <div
       class="tick"
-      class.covered={cold_rings(design, axis).any(it => it.covers_tick(axis.y(F64(tick))))}
+      class.covered={rings.any(it => it.covers_tick(axis.y(F64(tick))))}
       style.top="{axis.y(F64(tick))}%"
     >
       <span>"{tick} °C"</span>
     </div>
+  }
+
+  // This leads from the Reheat in ring to its label.
+  if design.reheat is some(reheat) {
+    <div
+      class="leader"
+      style.left="{x_of(design, :reheater_inlet)}%"
+      style.top="{axis.y(F64(reheat.inlet))}%"
+    ></div>
   }
   if F64(design.salt_minimum) > F64(axis.low) {
     <div
@@ -78,6 +89,7 @@ view PinchTag(design: Design, axis: Axis) {
   (salt, water) = (salt_at(design, corner).to_float(), F64(water_at(design, corner)))
   x = x_of(design, corner)
   is_leftward = x > 60.0
+  y = axis.y(if is_leftward { max(salt, water) } else { min(salt, water) })
 
   <div
     class="pinch-tag"
@@ -86,7 +98,7 @@ view PinchTag(design: Design, axis: Axis) {
     class.beside-handle={x < 4.0 or x > 96.0}
     style.left="{x}%"
     style.--across={x}
-    style.top="{axis.y(if is_leftward { max(salt, water) } else { min(salt, water) })}%"
+    style.top="{tag_height(design, axis, y, is_leftward)}%"
   >
     "Pinch {pinch(design)} K"
   </div>

@@ -1,6 +1,6 @@
 // What a drag on the graph does to a design.
 import ./axis { Axis }
-import ./design { Design, Tenths }
+import ./design { Design, Reheat, Tenths }
 import ./heat { salt_flow }
 import ./least_flow { with_least_flow }
 import ./setting { Setting }
@@ -26,6 +26,16 @@ pub fn Drag.design(self) -> Design {
     :end(:salt_out) => result == Design { ..@start, salt_out: result.salt_out }
     :end(:water_in) => result == Design { ..@start, water_in: result.water_in }
     :end(:steam_out) => result == Design { ..@start, steam_out: result.steam_out }
+    :end(:reheat_in) | :end(:reheat_out) => result == Design { ..@start, reheat: result.reheat }
+      and match (@start.reheat, result.reheat) {
+        (some(before), some(after)) => after
+          == if @grip == :end(:reheat_in) {
+            Reheat { ..before, inlet: after.inlet }
+          } else {
+            Reheat { ..before, outlet: after.outlet }
+          }
+        else => result == @start
+      }
     :end(_) => true  // No other setting has a ring.
     :salt_line => result == Design { ..@start, salt_in: result.salt_in, salt_out: result.salt_out }
       and salt_flow(result) == salt_flow(@start)

@@ -1,4 +1,4 @@
-import ./samples { plain }
+import ./samples { plain, reheated }
 
 // On a graph that has a pixel for each degree.
 fn dragged(start: Design, grip: Grip, degrees: F64) -> Design {
@@ -22,17 +22,30 @@ test "the salt's ends stop short of each other" {
   expect dragged(plain, :end(:salt_in), -400.0).salt_in == 300.1
 }
 
+test "each of the reheat's ends stops at the other, and not at the boiling point" {
+  expect dragged(reheated, :end(:reheat_in), 400.0).reheat?.inlet == 520
+  expect dragged(reheated, :end(:reheat_out), -400.0).reheat?.outlet == 270
+}
+
 test "the salt's line stops when an end reaches 0 or 900 °C" {
   expect dragged(plain, :salt_line, -400.0) == Design { ..plain, salt_in: 250, salt_out: 0 }
   expect dragged(plain, :salt_line, 400.0) == Design { ..plain, salt_in: 900, salt_out: 650 }
 }
 
 test "a drag of any length leaves every end on the graph" (start: Design, y: i16) {
-  grip = each(Grip.salt_line, :end(:salt_in), :end(:salt_out), :end(:water_in), :end(:steam_out))
+  grip = each(
+    Grip.salt_line,
+    :end(:salt_in),
+    :end(:salt_out),
+    :end(:water_in),
+    :end(:steam_out),
+    :end(:reheat_in),
+    :end(:reheat_out),
+  )
   var drag = Drag { grip, pointer: 1, start, start_y: 0.0 }
   drag.move_to(F64(y), 400.0)
   moved = drag.design()
-  for end in [moved.salt_in, moved.salt_out, moved.water_in, moved.steam_out] {
-    expect 0.0 <= drag.axis().y(F64(end)) <= 100.0
-  }
+  var ends: List<Tenths> = [moved.salt_in, moved.salt_out, moved.water_in, moved.steam_out]
+  if moved.reheat is some(reheat) { ends.extend([reheat.inlet, reheat.outlet]) }
+  for end in ends { expect 0.0 <= drag.axis().y(F64(end)) <= 100.0 }
 }

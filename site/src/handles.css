@@ -20,8 +20,10 @@ polyline { pointer-events: stroke; fill: none; stroke: transparent; stroke-width
 }
 .salt_in, .salt_out { --tone: var(--salt); --ring: var(--salt-line); }
 .water_in, .steam_out { --tone: var(--water); --ring: var(--water); }
+.reheat_in, .reheat_out { --tone: var(--reheat); --ring: var(--reheat); }
 .salt_out, .water_in { --x: calc(var(--inset) * var(--ring-size)); }
-.salt_in, .steam_out { --x: calc(100cqw - var(--inset) * var(--ring-size)); }
+.salt_in, .steam_out, .reheat_out { --x: calc(100cqw - var(--inset) * var(--ring-size)); }
+.reheat_in { --x: clamp(var(--cold-inset) * var(--ring-size), var(--reheater-inlet) * 1cqw, 100cqw - var(--inset) * var(--ring-size)); }
 
 .knob {
   width: 1.3rem;

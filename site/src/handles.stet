@@ -1,6 +1,6 @@
 // The parts of the graph that can be dragged, which lie over the rest of it.
 import page
-import ./axis { Axis }
+import ./axis { Axis, x_of }
 import ./curves { salt_points }
 import ./design { Design }
 import ./drag { Grip }
@@ -11,6 +11,7 @@ import ./workbench
 pub view Handles(design: Design, axis: Axis) {
   <div
     id="handles"
+    style.--reheater-inlet={x_of(design, :reheater_inlet)}
     on.pointermove={workbench.move_pointer(event.id, event.y, event.height)}
     on.pointerup={workbench.let_go(event.id)}
     on.pointercancel={workbench.cancel_drag()}
@@ -38,6 +39,7 @@ view Handle(ring: Ring, design: Design) {
     class="handle {setting.name}"
     style.top="{ring.y}%"
     style.--inset={ring.inset}
+    style.--cold-inset={ring.cold_inset}
     style.--label-drop={ring.label_y - ring.y}
     role="slider"
     tabindex="0"

@@ -1,5 +1,6 @@
 import test_tabs { css }
-import ./steps { enter, figures, open_plain, pixel_at, point_at, pull }
+import ./samples { reheated }
+import ./steps { enter, figures, open_on, open_plain, pixel_at, point_at, pull }
 
 with test_tabs
 
@@ -96,4 +97,21 @@ test "the scale holds still during a drag, and fits the curves again after it" {
   expect tab.value("Salt in") == "480.0" and tab.texts(css(".tick")).last() == "600 °C"
   tab.pointer_up()
   expect tab.texts(css(".tick")).last() == "500 °C"
+}
+
+test "the reheat's rings are dragged, stepped and undone like the others" {
+  tab = open_on(reheated)
+
+  // The ring moves along the graph as the reheater's heat changes, and the drag goes on.
+  pull(tab, 0.64, 270.0, 395.0)
+  expect tab.value("Reheat in") == "395.0" and figures(tab)[3] == "225.0 MW"
+  point_at(tab, 0.64, 560.0)
+  tab.pointer_up()
+  expect tab.value("Reheat in") == "520.0" and tab.value("Reheat out") == "520.0"
+  tab.press("ctrl+z")
+  tab.press_in("Reheat out handle", "shift+down")
+  expect tab.value("Reheat in") == "270.0" and tab.value("Reheat out") == "519.9"
+  expect tab.attribute("Reheat out handle", "aria-valuemin") == "270"
+  tab.click("Reheat")
+  expect tab.count(css(".handle")) == 4
 }

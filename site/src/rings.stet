@@ -14,54 +14,70 @@ pub data Ring {
   y: F64,
   label_y: F64,
 
-  // How far the ring has stepped in from its end of the graph, in widths of a ring.
+  // How far the ring has stepped in from its end of the graph, in widths of a ring. Reheat in is
+  // between the ends, and keeps at least `inset` from the hot one and `cold_inset` from the other.
   inset: F64,
+  cold_inset: F64 = 0.0,
 }
 
 pub fn cold_rings(design: Design, axis: Axis) -> List<Ring> {
-  placed([:water_in, :salt_out], design, axis)
+  with_labels_spread(side_by_side([:water_in, :salt_out], design, axis))
 }
 
+// The rings whose labels are at the hot end. Reheat in is one, since curves crowd its own place.
 pub fn hot_rings(design: Design, axis: Axis) -> List<Ring> {
-  placed([:steam_out, :salt_in], design, axis)
+  var rings = side_by_side([:reheat_out, :steam_out, :salt_in], design, axis)
+  if design.reheat is some(reheat) {
+    y = axis.y(F64(reheat.inlet))
+    (inset, cold_inset) = (clear_of(rings, y), clear_of(cold_rings(design, axis), y))
+    rings.insert(0, Ring { setting: :reheat_in, y, label_y: y, inset, cold_inset })
+  }
+
+  with_labels_spread(rings)
 }
 
-// Of two at the same temperature, the later one is further out and has the upper label.
-fn placed(wanted: [Setting], design: Design, axis: Axis) -> List<Ring> {
-  settings = wanted.filter(it => it.value_in(design) is not none)
-  heights = settings.filter_map(it => axis.y(F64(try it.value_in(design)) / 10.0))
-  (labels, steps) = (label_heights(heights), insets(heights))
-  List.filled_by(settings.size, i => Ring {
-    setting: settings[i],
-    y: heights[i],
-    label_y: labels[i],
-    inset: steps[i],
-  })
+// Of two rings that meet, the later one is further out.
+fn side_by_side(settings: [Setting], design: Design, axis: Axis) -> List<Ring> {
+  heights = settings.map(it => it.value_in(design).map(tenths => axis.y(F64(tenths) / 10.0)))
+  var rings = List<Ring>()
+  for i, setting in reverse settings {
+    y = heights[i] else continue
+    is_alone = heights.count(it => it is some(other) and are_close(y, other)) == 1
+
+    // A pair has the end of the graph between them.
+    inset = if is_alone {
+      0.0
+    } else if rings.any(it => are_close(y, it.y)) {
+      clear_of(rings, y)
+    } else {
+      -0.5
+    }
+
+    rings.insert(0, Ring { setting, y, label_y: y, inset })
+  }
+
+  rings
+}
+
+// The least inset at which a ring at this height is further in than any that it would meet.
+fn clear_of(rings: [Ring], y: F64) -> F64 {
+  var inset = 0.0
+  for ring in rings {
+    if are_close(y, ring.y) { inset = max(inset, ring.inset + 1.0) }
+  }
+
+  inset
 }
 
 fn are_close(y: F64, other: F64) -> Bool { (y - other).abs() < ring_height }
 
-fn insets(heights: [F64]) -> List<F64> {
-  var steps = List.filled(heights.size, 0.0)
-  for i, y in reverse heights {
-    if heights.count(other => are_close(y, other)) == 1 { continue }
-
-    // A pair has the end of the graph between them.
-    steps[i] = -0.5
-    for later in i + 1..heights.size {
-      if are_close(y, heights[later]) { steps[i] = max(steps[i], steps[later] + 1.0) }
-    }
-  }
-
-  steps
-}
-
-fn label_heights(heights: [F64]) -> List<F64> {
-  var order = List.filled_by(heights.size, i => i).reversed()
-  order.sort_with((a, b) => heights[a] < heights[b])
+// Of two rings at the same temperature, the later one has the upper label.
+fn with_labels_spread(take rings: List<Ring>) -> List<Ring> {
+  var order = List.filled_by(rings.size, i => i).reversed()
+  order.sort_with((a, b) => rings[a].y < rings[b].y)
 
   // Crowded labels could make room by moving down or by moving up. They go halfway between.
-  var lowered = order.map(i => heights[i]), raised = order.map(i => heights[i])
+  var lowered = order.map(i => rings[i].y), raised = order.map(i => rings[i].y)
   for at in 1..order.size {
     lowered[at] = max(lowered[at], lowered[at - 1] + label_height)
   }
@@ -70,13 +86,22 @@ fn label_heights(heights: [F64]) -> List<F64> {
     raised[at - 1] = min(raised[at - 1], raised[at] - label_height)
   }
 
-  var labels = List.filled(heights.size, 0.0)
   for at, i in order {
     (above, below) = (F64(at) * label_height, F64(order.size - 1 - at) * label_height)
-    labels[i] = ((lowered[at] + raised[at]) / 2.0).clamp(above, 100.0 - below)
+    rings[i].label_y = ((lowered[at] + raised[at]) / 2.0).clamp(above, 100.0 - below)
   }
 
-  labels
+  rings
+}
+
+// The height for a tag that hangs below `y`, or stands above it, moved past the Reheat in ring if
+// that would cover it.
+pub fn tag_height(design: Design, axis: Axis, y: F64, is_above: Bool) -> F64 {
+  ring = axis.y(F64((design.reheat else return y).inlet))
+  reach = 0.4 * ring_height
+  ahead = if is_above { y - ring } else { ring - y }
+  if ahead < -reach or ahead > label_height + reach { return y }
+  if is_above { ring - reach } else { ring + reach }
 }
 
 // Whether a label lies over the number of a tick at this height, which is written above its line.

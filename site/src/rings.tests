@@ -1,7 +1,8 @@
 import json
 import test_tabs { BrowserTab, css, open_blank_tab }
-import ./examples { tower }
-import ./samples { plain }
+import ./design { Reheat }
+import ./examples { reheated_tower, tower }
+import ./samples { plain, plain_reheat, reheated }
 import ./steps { open_on }
 
 fn expect_apart(rings: [Ring]) {
@@ -16,19 +17,29 @@ fn expect_apart(rings: [Ring]) {
 }
 
 test "any design's rings and labels are apart, and its labels are in order" (design: Design) {
-  axis = Axis.around(design).stretched_for(design)
+  axis = Axis.around(design)
   expect_apart(cold_rings(design, axis))
   expect_apart(hot_rings(design, axis))
 }
 
 test "a ring that has room is on the end of its line, with its label level" {
-  axis = Axis.around(plain)
-  for ring in cold_rings(plain, axis) + hot_rings(plain, axis) {
+  design = each(plain, Design { ..reheated, salt_in: 570 })
+  axis = Axis.around(design)
+  for ring in cold_rings(design, axis) + hot_rings(design, axis) {
     expect ring.inset == 0.0 and ring.label_y == ring.y
   }
 }
 
 const level = Design { ..plain, salt_out: 200, steam_out: 550 }
+const all_level = Design { ..level, reheat: Reheat { ..plain_reheat, inlet: 550, outlet: 550 } }
+
+// Reheat in is at the cold end of the first, and at the hot end of the second.
+const crowded = [
+  Design { ..reheated, salt_out: 270, water_in: 270, boiling_point: 270, latent_heat: 1 },
+  Design { ..all_level, salt_in: 551, boiling_point: 550 },
+]
+
+fn tower_with(setting: Setting, tenths: Int) -> Design { setting.set_in(reheated_tower, tenths) }
 
 fn expect_readable(tab: BrowserTab) {
   (plot, panel) = (tab.bounding_box(css(".plot")), tab.bounding_box(css(".chart")))
@@ -51,13 +62,26 @@ test "nothing lies over a ring or a label, on a phone too" with test_tabs {
   set_time_limit(120s)
   tab = open_on(plain)
   tab.resize(each(1400, 900, 360), 900)
-  for design in [tower, plain, level, Design { ..plain, salt_out: 195, steam_out: 545 }] {
+  designs: List<Design> = [
+    tower,
+    plain,
+    level,
+    Design { ..plain, salt_out: 195, steam_out: 545 },
+    all_level,
+    reheated_tower,
+    tower_with(:reheat_in, 3000),
+    tower_with(:reheat_in, 4600),
+    tower_with(:reheat_in, 5200),
+    tower_with(:reheat_out, 5500),
+    tower_with(:steam_out, 3247),
+  ]
+  for design in designs + crowded {
     tab.store(:local, "design", json.encode(design))
     expect_readable(tab)
   }
 }
 
-test "a finger can move each of two rings at one temperature, by itself or by its label"
+test "a finger can move each of several rings at one temperature, by itself or by its label"
     with test_tabs {
   set_time_limit(120s)
   part = each("knob", "reading")
@@ -65,18 +89,20 @@ test "a finger can move each of two rings at one temperature, by itself or by it
   tab.add_touch_screen()
   tab.visit("/")
   tab.resize(360, 900)
-  for setting in [Setting.salt_in, :salt_out, :water_in, :steam_out] {
-    tab.store(:local, "design", json.encode(level))
+  for setting in [Setting.salt_in, :salt_out, :water_in, :steam_out, :reheat_in, :reheat_out] {
+    tab.store(:local, "design", json.encode(all_level))
     (graph, box) =
       (tab.bounding_box(css(".chart")), tab.bounding_box(css(".{setting.name} .{part}")))
     (x, y) = (box.x + box.width / 2.0 - graph.x, box.y + box.height / 2.0 - graph.y)
     tab.finger_down(css(".chart"), x, y)
-    tab.finger_move(css(".chart"), x, y - 48.0)
+    direction = if setting == :reheat_in { -1 } else { 1 }
+    tab.finger_move(css(".chart"), x, y - 48.0 * F64(direction))
     tab.finger_up()
 
-    before = setting.value_in(level) else panic("it has no such ring")
+    before = setting.value_in(all_level) else panic("it has no such ring")
 
     // The graph is 432 pixels high, and spans 475 K, so that's 53 K.
-    expect tab.stored(:local, "design") == json.encode(setting.set_in(level, before + 530))
+    expect tab.stored(:local, "design")
+      == json.encode(setting.set_in(all_level, before + 530 * direction))
   }
 }
