@@ -2,7 +2,7 @@
 import icons { Icon }
 import ./design { Design }
 import ./night { Minute }
-import ./pipework { Pipework }
+import ./pipework { Pipework, picture_height }
 import ./scenery { Scenery }
 import ./verdict { is_accepted }
 
@@ -52,7 +52,7 @@ pub view Plant(design: Design) {
       </div>
     </header>
     <div class="scene" tabindex="0" role="group" aria-label="The plant">
-      <svg viewBox="0 0 1200 430">
+      <svg viewBox="0 0 1200 {picture_height(design)}">
         <Scenery minute={@minute} is_lit={night.is_running(design, @minute)}/>
         <Pipework design={design} minute={@minute}/>
       </svg>

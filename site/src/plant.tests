@@ -1,5 +1,5 @@
 import test_tabs { css, wait }
-import ./steps { enter, open_plain, open_uneven }
+import ./steps { enter, figures, open_plain, open_reheated_tower, open_uneven }
 
 with test_tabs
 
@@ -95,4 +95,32 @@ test "an empty tank leaves the town dark from sunset" {
   enter(tab, "Hot tank holds", "0")
   expect tab.count(css(".town.lit, .running")) == 0
   expect tab.attribute(css(".tank + .tank .level"), "height") == "0"
+}
+
+test "the plant shows both branches, with their temperatures, megawatts and salt flows" {
+  tab = open_reheated_tower()
+  expect tab.texts(css(".branch text"))
+    == ["Superheater", "86.2 MW", "Salt 572.5 kg/s", "Reheater", "46.2 MW", "Salt 306.5 kg/s"]
+  expect tab.texts(css(".vessel text")).last() == "Superheater and reheater 40.5% 132.4 MW"
+  expect tab.texts(css(".readings .salt")) == ["320.0 °C", "358.5 °C", "465.8 °C", "565.0 °C"]
+  enter(tab, "Reheat out", "550")
+  expect tab.texts(css(".readings .water"))[2..] == ["324.7 °C", "520.0 °C"]
+  expect tab.texts(css(".reheat-readings text")) == ["330.0 °C", "550.0 °C", "Pinch 15.0 K"]
+  enter(tab, "Reheat in", "480")
+  expect tab.texts(css(".reheat-readings text"))[1].starts_with("Pinch")
+    and tab.count(css(".gap")) == 1
+  tab.click("Reheat")
+  expect tab.count(css(".branch, .scene .reheat")) == 0
+}
+
+test "an idle branch has no megawatts, and no salt unless both are idle" {
+  tab = open_reheated_tower()
+  expect tab.count(css(".stream.idle")) == 0
+  enter(tab, "Steam out", "324.7")
+  expect tab.texts(css(".branch .heat, .branch .salt"))
+    == ["0.0 MW", "Salt 0.0 kg/s", "46.2 MW", "Salt 647.3 kg/s"]
+  expect tab.count(css(".stream.idle")) == 1
+  enter(tab, "Reheat out", "330")
+  expect tab.texts(css(".branch .heat, .branch .salt"))
+    == ["0.0 MW", "Salt {figures(tab)[0]}", "0.0 MW", "Salt 0.0 kg/s"]
 }

@@ -37,7 +37,7 @@ pub view Scenery(minute: Minute, is_lit: Bool) {
       d="M0 170 l70 -30 45 14 75 -44 50 28 40 -12 80 36 90 -52 40 20 45 -30 95 54 70 -22 90 36 110 -28 90 30 100 -20 110 26 V230 H0 Z"
     />
     <path class="foothills" d="M0 200 Q150 172 330 196 T700 194 T1200 190 V230 H0 Z"/>
-    <rect class="ground" y="218" width="1200" height="212"/>
+    <rect class="ground" y="218" width="1200" height="100%"/>
     <g class="town" class.lit={is_lit}>
       for house in town key house.x { <Kasbah house={house}/> }
     </g>
