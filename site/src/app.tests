@@ -1,7 +1,8 @@
 import json
 import random
 import test_tabs { BrowserTab, css, open_tab }
-import ./design { Design, Tenths }
+import ./design { Design, Reheat, Tenths }
+import ./examples { reheated_tower, tower }
 import ./model { Model, is_nearest, is_rounded_down, is_rounded_up, is_within }
 import ./samples { uneven }
 import ./setting { Setting }
@@ -11,8 +12,10 @@ with test_tabs
 
 // The number that each match begins with.
 fn numbers(tab: BrowserTab, selector: Str) -> List<Tenths> {
-  tab.texts(css(selector))
-    .map(text => Tenths.read(text.replace("%", "").cut(' ').0) else panic("not a number"))
+  tab.texts(css(selector)).map(
+    text => Tenths.read(text.replace("%", "").replace("Salt ", "").cut(' ').0)
+      else panic("not a number")
+  )
 }
 
 fn expect_model(tab: BrowserTab, design: Design) {
@@ -29,6 +32,15 @@ fn expect_model(tab: BrowserTab, design: Design) {
   for i, heat in exact.megawatts {
     expect is_within(percents[i], 100.0 * heat / exact.duty, 0.1)
       and is_within(megawatts[i], heat, 0.1)
+  }
+
+  if design.reheat is not none {
+    (heats, flows) = (numbers(tab, ".branch .heat"), numbers(tab, ".branch .salt"))
+    expect heats[0] + heats[1] == megawatts[2]
+    for i in 0..2 {
+      expect is_within(heats[i], exact.branch_megawatts[i], 0.1)
+        and is_rounded_up(flows[i], exact.branch_flows[i])
+    }
   }
 
   is_rejected = pinch < design.minimum_pinch or design.salt_out < design.salt_minimum
@@ -52,11 +64,16 @@ test "any design is drawn, with shares that total a hundred as they're shown" (d
 test "the figures and the verdict agree with the model for likely designs" {
   set_time_limit(120s)
   tab = open_tab("/")
+  likely = each(uneven, Design {
+    ..uneven,
+    reheat: Reheat { inlet: 371.3, outlet: 468.9, part: 83, capacity: 2.317 },
+  })
+
   var rng = random.new(1), accepted = 0
   for _ in 0..40 {
-    var design = uneven
+    var design = likely
     for setting in Setting.all {
-      value = setting.value_in(uneven) else continue
+      value = setting.value_in(likely) else continue
       design = setting.set_in(design, value * (800 + rng.below(400)) / 1000)
     }
 
@@ -95,7 +112,14 @@ test "the figures agree with the model at the greatest flow and at the least" {
     steam_flow: 0.1,
   }
 
-  (design, at_sunrise) = each((greatest, "Hot tank, 0 t"), (least, "Hot tank, 500,000 t"))
+  (base, at_sunrise) = each((greatest, "Hot tank, 0 t"), (least, "Hot tank, 500,000 t"))
+  reheat = if base == greatest {
+    Reheat { inlet: 0, outlet: 899.9, part: 100, capacity: 30 }
+  } else {
+    Reheat { inlet: 0, outlet: 0.1, part: 1, capacity: 0.1 }
+  }
+
+  design = each(base, Design { ..base, reheat })
   tab = open_on(design)
   expect_model(tab, design)
   tab.type("Time of night", "720")
@@ -105,6 +129,7 @@ test "the figures agree with the model at the greatest flow and at the least" {
 test "the page fits a phone" {
   tab = open_tab("/")
   tab.resize(360, 800)
+  if each(false, true) { tab.click("Reheat") }
   tab.click("Keep this design")
   expect not tab.overflows_horizontally(css("html"))
   for target in ["Use the least flow", "Open design 1", "Earlier designs"] { tab.click(target) }
@@ -113,5 +138,5 @@ test "the page fits a phone" {
 
 test "random use doesn't break the page" {
   set_time_limit(120s)
-  open_tab("/").run_random_steps(60)
+  open_on(each(tower, reheated_tower)).run_random_steps(60)
 }
