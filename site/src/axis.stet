@@ -5,7 +5,8 @@ import ./heat { Corner, heat_up_to, hottest_steam, total_heat, water_at }
 // The temperatures at the bottom and top of the graph, in °C.
 pub data Axis { low: Int, high: Int } where low < high
 
-// Whether the curves are on the graph, the reheat's too, and so are the bands that the salt has to stay out of.
+// Whether the curves are on the graph, the reheat's too, and so are the bands that the salt has to
+// stay out of.
 spec fn holds(axis: Axis, design: Design) -> Bool {
   10 * axis.low <= design.salt_out.units
     and design.salt_in.units <= 10 * axis.high

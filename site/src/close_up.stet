@@ -28,7 +28,11 @@ pub view CloseUp(design: Design) {
     <span class="tone-salt" class.upper={salt >= water} style.top="{axis.y(F64(salt))}%">
       "Salt {salt} °C"
     </span>
-    <span class={if is_reheat { "tone-reheater" } else { "tone-water" }} class.upper={salt < water} style.top="{axis.y(F64(water))}%">
+    <span
+      class={if is_reheat { "tone-reheater" } else { "tone-water" }}
+      class.upper={salt < water}
+      style.top="{axis.y(F64(water))}%"
+    >
       if is_reheat { "Reheat {water} °C" } else { "Water {water} °C" }
     </span>
     <figcaption>"The pinch, close up"</figcaption>

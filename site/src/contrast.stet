@@ -12,7 +12,8 @@ pub type Detail = number(Setting) | belonging(Capacity)
 const all_details: List<Detail> = [
   :number(:boiling_point), :number(:minimum_pinch), :number(:salt_minimum), :number(:steam_flow),
   :number(:hot_tank), :number(:salt_capacity), :number(:water_capacity), :number(:steam_capacity),
-  :number(:latent_heat), :belonging(:water), :belonging(:steam), :number(:reheated_part), :number(:reheat_in), :number(:reheat_out), :number(:reheat_capacity),
+  :number(:latent_heat), :belonging(:water), :belonging(:steam), :number(:reheated_part),
+  :number(:reheat_in), :number(:reheat_out), :number(:reheat_capacity),
 ]
 
 fn Detail.value_in(self, design: Design) -> Int? {

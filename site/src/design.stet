@@ -126,9 +126,15 @@ pub fn Design.with_reheat(self) -> Design {
   claim result == Design { ..self, reheat: result.reheat }
   claim result.reheat is some(reheat) and match @reheat {
     some(before) => reheat == before
-    none => reheat.inlet == @boiling_point and reheat.outlet == @steam_out and reheat.part == 90 and reheat.capacity == 2.25
+    none => reheat.inlet == @boiling_point
+      and reheat.outlet == @steam_out
+      and reheat.part == 90
+      and reheat.capacity == 2.25
   }
 
   if @reheat is not none { return self }
-  Design { ..self, reheat: Reheat { inlet: @boiling_point, outlet: @steam_out, part: 90, capacity: 2.25 } }
+  Design {
+    ..self,
+    reheat: Reheat { inlet: @boiling_point, outlet: @steam_out, part: 90, capacity: 2.25 },
+  }
 }

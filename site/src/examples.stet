@@ -17,7 +17,10 @@ pub const tower = Design {
   minimum_pinch: 15,
 }
 
-pub const reheated_tower = Design { ..tower, reheat: Reheat { inlet: 330, outlet: 520, part: 90, capacity: 2.25 } }
+pub const reheated_tower = Design {
+  ..tower,
+  reheat: Reheat { inlet: 330, outlet: 520, part: 90, capacity: 2.25 },
+}
 
 // The salt is barely hotter than the steam, so each degree at the pinch is worth a lot of flow.
 const trough = Design {
@@ -55,7 +58,7 @@ const process_steam = Design {
 
 pub table Example | title: Str                   | design: Design {
   power_tower     | "Power tower, 120 bar"       | tower
-  with_reheat | "Power tower with reheat" | reheated_tower
+  with_reheat     | "Power tower with reheat"    | reheated_tower
   trough_field    | "Parabolic troughs, 100 bar" | trough
   factory         | "Factory steam, 20 bar"      | process_steam
 }

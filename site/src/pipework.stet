@@ -12,15 +12,27 @@ const corner_spacing = 220
 const tank_height = 84.0
 
 // With reheat, the rest of the plant moves down, to make room for the reheater above it.
-fn drop_for(design: Design) -> Int { if design.reheat is none { 0 } else { 92 } }
+fn drop_for(design: Design) -> Int {
+  if design.reheat is none { 0 } else { 92 }
+}
 
-pub fn picture_height(design: Design) -> Int { if design.reheat is none { 430 } else { 540 } }
+pub fn picture_height(design: Design) -> Int {
+  if design.reheat is none { 430 } else { 540 }
+}
 
 pub view Pipework(design: Design, minute: Minute) {
   left = night.salt_left(design, minute)
 
-  <g class="pipework" class.running={night.is_running(design, minute)} transform="translate(0 {drop_for(design)})">
-    if design.reheat is none { <Pipe path="M1030 300 H170" fluid="salt"/> } else { <BranchPipes design={design}/> }
+  <g
+    class="pipework"
+    class.running={night.is_running(design, minute)}
+    transform="translate(0 {drop_for(design)})"
+  >
+    if design.reheat is none {
+      <Pipe path="M1030 300 H170" fluid="salt"/>
+    } else {
+      <BranchPipes design={design}/>
+    }
     <Pipe
       path="M195 402 Q215 402 215 382 V376 Q215 356 235 356 H965 Q985 356 985 376 V382 Q985 402 1005 402"
       fluid="water"
@@ -88,7 +100,11 @@ view Gap(design: Design, corner: Corner, y: Int) {
 view BranchPipes(design: Design) {
   <Pipe path="M1030 300 H990 M750 300 H170" fluid="salt"/>
   <Pipe path="M990 300 H750" fluid="salt" is_idle={branch_flow(design, :superheater) == 0}/>
-  <Pipe path="M990 300 V262 Q990 242 970 242 H762 Q750 242 750 254 V300" fluid="salt" is_idle={branch_flow(design, :reheater) == 0}/>
+  <Pipe
+    path="M990 300 V262 Q990 242 970 242 H762 Q750 242 750 254 V300"
+    fluid="salt"
+    is_idle={branch_flow(design, :reheater) == 0}
+  />
   <Pipe path="M655 186 H985" fluid="reheat"/>
 }
 
@@ -104,7 +120,10 @@ view Branches(design: Design) {
     </text>
   </g>
   for branch in Branch.all {
-    <g class="branch tone-{branch.name}" transform="translate({middle} {if branch == :reheater { -114 } else { 0 }})">
+    <g
+      class="branch tone-{branch.name}"
+      transform="translate({middle} {if branch == :reheater { -114 } else { 0 }})"
+    >
       <rect class="casing" x="-56" y="276" width="112" height="104" rx="22"/>
       <text y="305">{branch.title}</text>
       <text class="heat" y="334">"{branch_megawatts(design, branch)} MW"</text>
@@ -113,7 +132,11 @@ view Branches(design: Design) {
   }
   <text class="reheat" x="570" y="191">"From the turbine →"</text>
   <text class="reheat" x="1075" y="191">"→ Back to the turbine"</text>
-  for (corner, below) in [(Corner.reheater_inlet, Corner.boiling_ends), (Corner.reheater_outlet, Corner.hot_end)] key corner {
+  for (corner, below) in [
+    (Corner.reheater_inlet, Corner.boiling_ends),
+    (Corner.reheater_outlet, Corner.hot_end),
+  ]
+      key corner {
     <g class="reheat-readings" transform="translate({x_at(below)} 0)">
       <text class="reheat" y="172">"{water_at(design, corner)} °C"</text>
       <Gap design={design} corner={corner} y={219}/>
