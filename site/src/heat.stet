@@ -194,6 +194,10 @@ pub proof fn each_branch_conserves_heat(design: Design, branch: Branch) {
   claim 10_000 * flow.top * part.top * design.salt_capacity.units * fall
     == design.steam_flow.units * branch_heat(design, branch) * flow.bottom * part.bottom
       * salt_at(design, :hot_end).bottom
+
+  // The whole flow gives the heat of both, and the branch has its part of each.
+  heat_is_conserved(design, :boiling_ends, :hot_end)
+  prove part.top * heat_in(design, :superheater) == part.bottom * branch_heat(design, branch)
 }
 
 // All of the salt takes one branch or the other. An idle one gets none, unless both are idle, when

@@ -74,6 +74,13 @@ proof fn limits_are_exact(design: Design, salt_out: Celsius) {
   prove total_heat(other) == total
   outlet_is_exact(design, salt_out, :cold_end)
   outlet_is_exact(design, salt_out, :boiling_starts)
+  if heat_in(design, :superheater) > 0 { outlet_is_exact(design, salt_out, :reheater_inlet) }
+  prove (gap_at(other, :reheater_outlet).top >= least)
+    == (design.salt_in - water_at(design, :reheater_outlet) >= design.minimum_pinch)
+  prove if heat_in(design, :superheater) == 0 {
+    gap_at(other, :reheater_inlet).top == gap_at(other, :reheater_outlet).top
+  }
+
   prove gap_at(other, :boiling_ends).top >= gap_at(other, :boiling_starts).top
   prove (gap_at(other, :hot_end).top >= least)
     == (design.salt_in - design.steam_out >= design.minimum_pinch)

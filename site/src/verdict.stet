@@ -39,7 +39,7 @@ pub proof fn shown_flow_is_enough(design: Design, corner: Corner) {
   require is_accepted(design)
 
   spec to_give = design.steam_flow.units * (total_heat(design) - heat_up_to(design, corner))
-  spec per_tenth = shown_flow(design).units * design.salt_capacity.units
+  spec per_tenth = 100 * shown_flow(design).units * design.salt_capacity.units
   spec coldest =
     max(water_at(design, corner).units + design.minimum_pinch.units, design.salt_minimum.units)
   claim per_tenth * (design.salt_in.units - coldest) >= to_give
@@ -59,4 +59,22 @@ proof fn more_salt_cools_less(salt: Int, steam: Int, fall: Int, room: Int, part:
   require salt * fall >= steam * total
   require room * total >= fall * part
   claim salt * room >= steam * part
+}
+
+// Designs were kept before there was reheat, and a saved list is refused if it has a rejected one.
+// So a design without reheat has to be judged as it was then, which is written out here.
+pub proof fn plain_verdict_is_unchanged(design: Design) {
+  require design.reheat is none
+
+  spec warming = design.water_capacity.units * (design.boiling_point.units - design.water_in.units)
+  spec superheating =
+    design.steam_capacity.units * (design.steam_out.units - design.boiling_point.units)
+  spec total = warming + 1000 * design.latent_heat.units + superheating
+  spec fall = design.salt_in.units - design.salt_out.units
+  spec short = design.boiling_point.units + design.minimum_pinch.units - design.salt_out.units
+  claim is_accepted(design)
+    == (design.salt_out >= design.salt_minimum
+      and design.salt_out - design.water_in >= design.minimum_pinch
+      and fall * warming >= short * total
+      and design.salt_in - design.steam_out >= design.minimum_pinch)
 }
