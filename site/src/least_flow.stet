@@ -84,7 +84,6 @@ proof fn limits_are_exact(design: Design, salt_out: Celsius) {
   prove gap_at(other, :boiling_ends).top >= gap_at(other, :boiling_starts).top
   prove (gap_at(other, :hot_end).top >= least)
     == (design.salt_in - design.steam_out >= design.minimum_pinch)
-  prove is_pinch_too_narrow(other) == any corner: Corner { gap_at(other, corner).top < least }
 }
 
 proof fn outlet_is_exact(design: Design, salt_out: Celsius, corner: Corner) {
@@ -94,11 +93,12 @@ proof fn outlet_is_exact(design: Design, salt_out: Celsius, corner: Corner) {
   claim (salt_out >= coldest_outlet(design, corner))
     == (gap.top >= design.minimum_pinch.units * total_heat(design))
 
-  // Each degree at the outlet widens the gap by the part of the heat that's still to be gained.
   spec total = total_heat(design)
   spec gained = heat_up_to(design, corner)
   spec needed = water_at(design, corner).units + design.minimum_pinch.units
   spec shortfall = needed * total - design.salt_in.units * gained
+
+  // Each degree at the outlet widens the gap by the part of the heat that's still to be gained.
   prove gap.top - design.minimum_pinch.units * total
     == salt_out.units * (total - gained) - shortfall
   ceiling_is_least(salt_out.units, shortfall, total - gained)

@@ -91,9 +91,10 @@ proof fn parts_make_whole(tops: [Size; 3], bottom: Size) {
       + share_of(tops, bottom, :superheater)
     == 100
 
-  // Rounding down loses a whole number of tenths, and just that many are handed back.
   spec lost = tops[0] % bottom + tops[1] % bottom + tops[2] % bottom
   spec short = 1000 - tops[0] / bottom - tops[1] / bottom - tops[2] / bottom
+
+  // Rounding down loses a whole number of tenths, and just that many are handed back.
   prove lost == short * bottom
   prove 0 <= short <= 2
   prove (2 * lost + bottom) / (2 * bottom) == short

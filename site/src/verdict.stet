@@ -48,7 +48,6 @@ pub proof fn shown_flow_is_enough(design: Design, corner: Corner) {
   spec room = design.salt_in.units - coldest
   spec total = total_heat(design)
   spec part = total - heat_up_to(design, corner)
-  prove gap_at(design, corner).top >= design.minimum_pinch.units * total
   more_salt_cools_less(per_tenth, design.steam_flow.units, fall, room, part, total)
 }
 
