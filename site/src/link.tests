@@ -2,6 +2,7 @@ import json
 import test_tabs { css, open_tab }
 import ./examples { Example }
 import ./samples { plain, plain_reheat, reheated, uneven }
+import ./steam_table { Pressure }
 import ./steps { cautions_shown, copy_query, enter, figures, open_on }
 
 with test_tabs
@@ -89,6 +90,13 @@ test "a link that has only some of the reheat's numbers is refused" {
     15 => some(reheated)
     else => none
   }
+}
+
+test "a link with reheat and doubt is refused wherever it's cut" {
+  design = Pressure.bar_160.set_in(Example.with_reheat.design)
+  query = query_for(design)
+  expect read_back(query) == design
+  for size in 0..query.size { expect read_back(query.first_bytes(size)) is none }
 }
 
 test "a reheat that can't be read isn't taken for no reheat" {

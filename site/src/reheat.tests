@@ -3,7 +3,8 @@ import json
 import test_tabs { BrowserTab, css, open_blank_tab, open_tab, role }
 import ./examples { reheated_tower, tower }
 import ./steps {
-  cautions_shown, copy_query, enter, figures, open_example, open_reheated_tower, verdict,
+  cautions_shown, copy_query, earlier_entries, enter, figures, open_example, open_reheated_tower,
+  verdict,
 }
 
 with test_tabs
@@ -100,6 +101,37 @@ test "a new pressure leaves the reheat alone, and a reload, a tab and a link all
       name => "{name} heat capacity belongs to a boiling point of 324.7 °C."
     )
   }
+}
+
+test "work that was saved before there was reheat opens without it" {
+  saved = `{"salt_in":565.0,"salt_out":330.0,"salt_capacity":1.520,"salt_minimum":270.0,`
+    + `"hot_tank":18000,"water_in":245.0,"boiling_point":324.7,"steam_out":520.0,`
+    + `"water_capacity":5.390,"latent_heat":1194.3,"steam_capacity":3.680,"steam_flow":120.0,`
+    + `"minimum_pinch":15.0,"water_capacity_for":311.0,"steam_capacity_for":null}`
+  tab = open_reheated_tower()
+  tab.store(:local, "design", saved)
+  for slot in ["shortlist", "earlier"] { tab.store(:local, slot, "\{\"designs\":[{saved}]}") }
+  tab.reload()
+  expect not tab.is_checked("Reheat") and figures(tab)[0] == "787.0 kg/s"
+  ends = "Salt 565.0 → 330.0, water 245.0 → 520.0 °C"
+  expect tab.texts(css("tbody .summary")) == ["1. {ends} Caution"]
+  expect earlier_entries(tab) == ["{ends}, 787.0 kg/s Caution"]
+}
+
+test "a saved design whose reheat is out of order is set aside" {
+  tab = open_tab("/")
+  tab.store(:local, "design", json.encode(reheated_tower).replace("330.0", "520.1"))
+  tab.reload()
+  expect not tab.is_checked("Reheat")
+}
+
+test "the keys can redo a tick after Undo has taken away the ring that had the focus" {
+  tab = open_tab("/")
+  tab.click("Reheat")
+  tab.press_in("Reheat in handle", "ctrl+z")
+  expect not tab.is_checked("Reheat")
+  tab.press("ctrl+shift+z")
+  expect tab.is_checked("Reheat")
 }
 
 test "a refused entry is still told of when its field goes" {
