@@ -18,6 +18,8 @@ Chromium.
   the boiling point and the latent heat, but not the heat capacities.
 - Drag any ring, by itself or by its label, or the salt's whole line. Escape cancels a drag. The arrow keys move a ring by
   a degree, or by a tenth with Shift.
+- The rings' labels are in the margins, and a dotted line leads to Reheat in's. Rings that would cover
+  each other stand side by side, each at its own temperature.
 - **Salt out** snaps to the least flow that's allowed, and **Use the least flow** goes straight there.
 - **Run the night** drains the hot tank, and shows when the town's lights go out. It can't be pressed
   for a rejected design, though a clock that's already running can still be paused.
@@ -68,20 +70,25 @@ The balance is worked in exact fractions. These are **proved** for every design 
 | Rule | In site/src |
 |-|-|
 | The heat lost by the salt equals the heat gained by the water, in each exchanger and in all three. | heat.stet |
+| The same holds in the superheater and in the reheater, each with its part of the salt, which leaves both at one temperature. The two parts make the whole flow. An idle branch gets none, unless both are idle. | heat.stet |
+| Each branch's salt flow is rounded up, and together they're at most 0.1 kg/s above the flow that's shown. | heat.stet |
 | The total megawatts equal both the water's gain and the salt's loss, each worked out from the entered numbers. | heat.stet |
 | The tank's hours, at the salt's flow, use exactly the salt that it holds. | heat.stet |
 | The hours and the pinch are rounded down to a tenth, and the salt flow is rounded up. | heat.stet, pinch.stet |
 | Pumping an accepted design's flow, as it's shown, keeps the pinch and the salt at or above their minimums. | verdict.stet |
 | The three rounded shares total exactly 100%, and each is within 0.1 of its exact value. | shares.stet |
 | The exchangers' megawatts add up to the rounded total, and each is within 0.1 MW of its exact value. None is negative, and an idle exchanger has none. | shares.stet |
-| The pinch is the salt's temperature less the water's, and the curves are nowhere closer, even between the kinks. | pinch.stet |
+| The two branches' megawatts add up to the third share's, and each is within 0.1 MW of its exact value. An idle branch has none. | shares.stet |
+| The pinch is the salt's temperature less the water's, and the curves are nowhere closer, even between the kinks or inside the reheater. A tie goes to the first place, and without reheat it's never in the reheater. | pinch.stet, heat.stet |
 | A design is rejected exactly when its pinch or its salt is below the entered minimum. An accepted design's curves never touch. | verdict.stet |
+| A design without reheat has the verdict that it had before there was any. | verdict.stet |
 | The least flow is accepted, and no other outlet temperature, in tenths of a degree, is accepted with less. If any is accepted, one is found. The advice gives its flow and its hours. | least_flow.stet, wording.stet |
 | At night the hot tank empties at the salt's flow, to the tonne, and the town is lit for exactly the tank's hours. "Lit until" gives the minute in which it runs dry. A rejected design isn't run. | night.stet |
 | Dragging a ring changes only that temperature. Dragging the salt's line changes only its two ends, and keeps its flow. | drag.stet |
-| The graph's scale holds both curves and the minimum pinch's band. | axis.stet |
+| The graph's scale holds the curves, the reheat's line and the minimum pinch's bands. | axis.stet |
 | A number that's entered is used exactly if it's within its field's limits, and is otherwise refused. The limits rule out nothing that a design can hold. | entry.stet, setting.stet |
 | A new boiling point takes along an end of the water's curve only if it passes that end, and just that far. Apart from that, an entry changes no other number. | design.stet, setting.stet |
+| New reheat starts at the boiling point, Steam out, 90% and 2.250, and changes nothing else. No entry adds reheat, and no boiling point moves it. | design.stet, setting.stet |
 | Choosing a pressure is like entering its boiling point and its latent heat. A higher pressure has a higher boiling point and less latent heat. | steam_table.stet |
 | An accepted design can be kept, once, and a rejected one never is. Keeping or removing one leaves the others as they were, in order. | shortlist.stet |
 | A design that's added to the earlier ones is there, unless it's an example, and no other is lost. | earlier.stet |
@@ -89,21 +96,24 @@ The balance is worked in exact fractions. These are **proved** for every design 
 | A new boiling point or pressure leaves each capacity belonging where it did. Entering a capacity settles just that one, and no other entry or drag does. Confirming settles both, and changes no number. | design.stet, setting.stet, steam_table.stet, drag.stet |
 | A design has a caution for each capacity that's in doubt, with the boiling point that it belongs to, and one if it boils above 373.9 °C. It has no others. | caution.stet |
 | Doubt doesn't change the verdict, the pinch, the flow, the hours, any exchanger's heat or the least flow's outlet. | caution.stet |
-| Two different designs in a list have different ends, or are both given a detail whose text differs. No detail is given that the whole list has in common. | contrast.stet |
+| Two different designs in a list have different ends, or only one has reheat, or both are given a detail whose text differs. No detail is given that the whole list has in common. | contrast.stet |
 
 The proofs stop at these, which are **only tested**:
 
 - That the formulas and their units are the right physics, since the claims share them with the code.
-  They're compared with two designs that are worked out in samples.tests, and on generated designs
+  They're compared with three designs that are worked out in samples.tests, and on generated designs
   with a separate model, in model.tests.
+- That the figures without reheat are as they were. before_reheat.tests has the old page's totals for
+  2,000 designs.
 - All that the page draws and says, including that it shows the proved figures and that each control
   calls the proved rule. For a color, such as a rejected design's gray, the tests see the class and
-  not the style sheet.
+  not the style sheet. That rings and labels stay apart is measured in Chromium, down to 360 pixels wide.
+- The temperature at which the salt must arrive, when no flow is enough.
 - Turning a pointer's travel into degrees, the snap to the least flow, reading a typed number, each
   field's range, and writing a minute as a time of day.
-- Undo, saving, links, two tabs at once, and that doubt goes along through each of them. Also that a
-  design that's replaced is added to the earlier ones.
-- That two entries with different ends read differently.
+- Undo, saving, links, two tabs at once, and that doubt and reheat go along through each of them. Also
+  that a design that's replaced is added to the earlier ones.
+- That two entries read differently if their ends differ, or only one has reheat.
 - The exchangers' size (UA).
 - The boiling data's values. They agree with equations for saturated water, to the nearest 0.1 K and
   within 0.4 kJ/kg.
@@ -139,7 +149,8 @@ if a number is out of range or its ends are out of order, and a saved list if it
 
 ## Limits
 
-- Thousands of earlier designs are slow to open, if they share their end temperatures.
+- Thousands of earlier designs are slow to open, if they share their end temperatures, since every pair
+  is compared. That took about 2 s for 1,000 and 6 s for 3,000.
 - A tab that's still running an older version of the page drops what it doesn't know, such as reheat or
   doubt, when it saves or opens a link. Reload old tabs after an update.
 
