@@ -58,7 +58,7 @@
 .broken { --tone: var(--bad); }
 
 .heat-axis { margin: 0 var(--right) 0 var(--left); }
-.heat-axis p { display: flex; justify-content: space-between; color: var(--muted-foreground); font-size: 0.75rem; }
+.heat-axis p { display: flex; justify-content: space-between; gap: 0.5rem; white-space: nowrap; color: var(--muted-foreground); font-size: 0.75rem; }
 .bar { display: flex; height: 0.55rem; margin-bottom: 0.15rem; }
 .bar div { background: var(--tone); }
 
@@ -77,6 +77,7 @@
 
 @media (max-width: 34rem) {
   .chart { --left: 4.7rem; --right: 4.7rem; padding-inline: 0.4rem; }
+  .too-cold { padding-inline: 0.15rem; font-size: 0.68rem; }
   .tick.covered span { display: none; }
   .shares div { padding-inline: 0.25rem; }
 }
