@@ -20,6 +20,7 @@ Chromium.
   a degree, or by a tenth with Shift.
 - The rings' labels are in the margins, and a dotted line leads to Reheat in's. Rings that would cover
   each other stand side by side, each at its own temperature.
+- The close-up's lines pass behind its two labels.
 - **Salt out** snaps to the least flow that's allowed, and **Use the least flow** goes straight there.
 - **Run the night** drains the hot tank, and shows when the town's lights go out. It can't be pressed
   for a rejected design, though a clock that's already running can still be paused.
@@ -31,6 +32,20 @@ Chromium.
 - In both lists, an entry gives its four end temperatures. Any two with the same ends also show one
   thing in which they differ, though there may be others. A design with a caution is marked, and so
   is one with reheat.
+
+## Salt flow
+
+The **Salt flow** field shows the design's flow. Entering another moves Salt out to where that much salt
+would leave, and changes no other number and no caution.
+
+- The flow isn't locked or saved. A later change to another number leaves Salt out alone, and the flow follows.
+- Salt out is rounded down to a tenth, so the pinch never looks better than it is at the flow that was
+  entered. The field, the figures and the hours then go by that Salt out, so the flow may be a little
+  less than was entered. On the power tower, 700 becomes 699.8. The less the salt cools, the larger that step.
+- A flow is refused as too little if it's zero or less, or the salt would leave below 0 °C, and as too
+  much if the salt would cool by less than 0.1 K. Both go by the exact temperature. Any other is taken,
+  even if the design is then rejected.
+- Entering the flow that's already shown changes nothing, and is never refused.
 
 ## Reheat
 
