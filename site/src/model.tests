@@ -58,6 +58,11 @@ pub fn Model.new(design: Design) -> Model {
   }
 }
 
+// In °C, for a salt flow in kg/s.
+pub fn salt_out_at(design: Design, flow: F64) -> F64 {
+  F64(design.salt_in) - 1000.0 * Model(design).duty / (flow * F64(design.salt_capacity))
+}
+
 // A float that should be exactly on a boundary may be this far to either side of it.
 fn slack(exact: F64) -> F64 { 1e-8 + 1e-11 * exact.abs() }
 
