@@ -1,5 +1,7 @@
 // Reads what someone has typed in a field. An entry is taken exactly as it's written, or refused.
 import ./design { Design, Thousandths }
+import ./heat { shown_flow }
+import ./pumping { BadFlow, can_pump, leaves_at, with_flow }
 import ./setting { Setting }
 
 must not panic
@@ -31,6 +33,36 @@ pub fn enter(design: Design, setting: Setting, typed: Str) -> Design fails Refus
   (lowest, highest) = setting.limits_in(design)
   if value < lowest or value > highest { fail Refusal { reason: out_of_order(design, setting) } }
   setting.set_in(design, value)
+}
+
+// A design has no flow of its own, so this moves Salt out.
+pub fn enter_flow(design: Design, typed: Str) -> Design fails Refusal {
+  spec number = read_number(typed, 1)
+  claim succeeds
+    == (number is some(flow) and (flow == shown_flow(design).units or can_pump(design, flow)))
+  claim if succeeds { result == Design { ..design, salt_out: result.salt_out } }
+  claim if succeeds and number is some(flow) {
+    if flow == shown_flow(design).units {
+      result == design
+    } else {
+      leaves_at(design, flow, result.salt_out)
+    }
+  }
+
+  flow = read_number(typed, 1) else fail Refusal { reason: unread_flow(typed) }
+  with_flow(design, flow) catch fault { fail Refusal { reason: bad_flow(fault) } }
+}
+
+table bad_flow(fault: BadFlow) -> Str {
+  :too_little => "That's too little salt. It would have to leave below 0 °C."
+  :too_much   => "That's too much salt. It would cool by less than 0.1 K."
+}
+
+// What can be read once its digits are all zeros is a number, though too large a one to hold.
+fn unread_flow(typed: Str) -> Str {
+  zeros = typed.bytes.map(it => if it.is_digit() { '0' } else { it }).utf8_lossy()
+  if read_number(zeros, 1) is none { return asked_for(1, typed) }
+  bad_flow(if typed.has('-') { :too_little } else { :too_much })
 }
 
 // A comma is a decimal mark, as it is in Morocco. Extra places are refused even if they're zeros,

@@ -1,3 +1,4 @@
+import ./examples { tower }
 import ./samples { plain, reheated }
 
 fn refusal(setting: Setting, typed: Str) -> Text {
@@ -141,4 +142,29 @@ test "of all the ways to put spaces in six digits, only the one in the middle is
   }
 
   expect spellings.filter(it => refusal(:hot_tank, it) == "taken") == ["123456", "123 456"]
+}
+
+fn flow_refusal(typed: Str) -> Text {
+  _ = enter_flow(tower, typed) catch e { return e.reason }
+  "taken"
+}
+
+test "a flow is written as any other number is" {
+  typed = each("1125", "1 125", "1\u{202f}125,0", " +1125. ")
+  expect enter_flow(tower, typed) == Design { ..tower, salt_out: 400.6 }
+  expect flow_refusal(each("750.25", "750.20", "1,125", "11 25", "1e3", "lots", "", "-", "7-5"))
+    == "Enter a number, to at most one decimal place."
+}
+
+test "a refusal says whether a flow is too little or too much, however long the number" {
+  long = "9".repeat(each(15, 16, 400))
+  expect flow_refusal(each("327.3", "0", "-0", "-5", "-{long}"))
+    == "That's too little salt. It would have to leave below 0 °C."
+  expect flow_refusal(each("1849410.8", "2 000 000", long, "{long},5"))
+    == "That's too much salt. It would cool by less than 0.1 K."
+  expect flow_refusal(each("327.4", "1849410.7")) == "taken"
+}
+
+test "any design's flow reads back as that design" (design: Design) {
+  expect enter_flow(design, "{shown_flow(design)}") == design
 }
