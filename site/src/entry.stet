@@ -53,6 +53,10 @@ pub fn enter_flow(design: Design, typed: Str) -> Design fails Refusal {
   with_flow(design, flow) catch fault { fail Refusal { reason: bad_flow(fault) } }
 }
 
+pub fn is_shown_flow(design: Design, typed: Str) -> Bool {
+  read_number(typed, 1) == shown_flow(design).units
+}
+
 table bad_flow(fault: BadFlow) -> Str {
   :too_little => "That's too little salt. It would have to leave below 0 °C."
   :too_much   => "That's too much salt. It would cool by less than 0.1 K."

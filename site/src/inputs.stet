@@ -3,6 +3,7 @@ import icons { Icon }
 import widgets/toasts
 import ./design { Capacity, Design }
 import ./entry
+import ./heat { shown_flow }
 import ./setting { Setting, setting_for }
 import ./steam_table { Pressure, pressure_of }
 import ./workbench
@@ -11,7 +12,9 @@ pub view Inputs() {
   <section class="inputs" aria-label="Design data">
     <div class="group">
       <h2 class="tone-salt">"Molten salt"</h2>
-      <Fields settings={[:salt_in, :salt_out, :salt_minimum, :salt_capacity, :hot_tank]}/>
+      <Fields settings={[:salt_in, :salt_out]}/>
+      <Field quantity={:salt_flow}/>
+      <Fields settings={[:salt_minimum, :salt_capacity, :hot_tank]}/>
     </div>
     <div class="group">
       <h2 class="tone-water">"Water and steam"</h2>
@@ -39,7 +42,7 @@ pub view Inputs() {
 }
 
 view Fields(settings: List<Setting>) {
-  for setting in settings { <Field setting={setting}/> }
+  for setting in settings { <Field quantity={:setting(setting)}/> }
 }
 
 view PressureField() {
@@ -74,14 +77,36 @@ fn change<E>(make: fn(Design) -> Design fails E) fails E {
   })
 }
 
+// What a field is for. The salt's flow isn't a Setting, since a design doesn't hold it.
+type Quantity = setting(Setting) | salt_flow
+
+fn Quantity.name(self) -> Str {
+  if self is :setting(it) { it.name } else { "salt_flow" }
+}
+
+fn Quantity.label(self) -> Str {
+  if self is :setting(it) { it.label } else { "Salt flow" }
+}
+
+fn Quantity.unit(self) -> Str {
+  if self is :setting(it) { it.unit } else { "kg/s" }
+}
+
+fn Quantity.text_in(self, design: Design) -> Text? {
+  match self {
+    :setting(setting) => setting.format(try setting.value_in(design))
+    :salt_flow => "{shown_flow(design)}"
+  }
+}
+
 // An entry that was refused. It stays in its field, to be corrected.
 data Mistake { typed: Text, reason: Text }
 
-view Field(setting: Setting) {
+view Field(quantity: Quantity) {
   var mistake: Mistake? = none
   var has_typed = false
-  live in_use = setting.value_in(workbench.design).map(it => setting.format(it))
-  live capacity = Capacity.all.first_where(it => setting_for(it) == setting)
+  live in_use = quantity.text_in(workbench.design)
+  live capacity = Capacity.all.first_where(it => quantity == :setting(setting_for(it)))
   live is_in_doubt = @capacity?.is_in_doubt(workbench.design) else false
 
   // Once the design has changed, the reason may no longer be true. But the click that changed it
@@ -91,7 +116,7 @@ view Field(setting: Setting) {
 
     refused = @mistake.take() else return
     toasts.show(
-      "Your entry for {setting.label}, “{refused.typed}”, was refused and hasn't been used.",
+      "Your entry for {quantity.label()}, “{refused.typed}”, was refused and hasn't been used.",
       kind: :warning,
       duration: 10s,
     )
@@ -100,11 +125,16 @@ view Field(setting: Setting) {
   fn enter(typed: Str) {
     @has_typed = false
 
-    // A capacity is entered for the boiling point on the screen, even in a tab that was frozen.
-    shown = workbench.design.boiling_point
-    change(newest => {
-      next = entry.enter(newest, setting, typed)
-      if @capacity is some(capacity) { next.tying(capacity, shown) } else { next }
+    // Even in a tab that was frozen, a capacity is entered for the boiling point on the screen, and
+    // the flow on the screen changes nothing.
+    shown = workbench.design
+    change(newest => match quantity {
+      :setting(setting) => {
+        next = entry.enter(newest, setting, typed)
+        if @capacity is some(capacity) { next.tying(capacity, shown.boiling_point) } else { next }
+      }
+      :salt_flow if entry.is_shown_flow(shown, typed) => newest
+      :salt_flow => entry.enter_flow(newest, typed)
     }) catch refusal {
       @mistake = Mistake { typed, reason: refusal.reason }
       return
@@ -124,29 +154,29 @@ view Field(setting: Setting) {
 
   // If the input itself had on.input, its value would be put back after each key.
   <label class="field" class.doubted={@is_in_doubt} on.input={@has_typed = true}>
-    <span>{setting.label}</span>
+    <span>{quantity.label()}</span>
     <input
       inputmode="decimal"
       autocomplete="off"
-      aria-label={setting.label}
+      aria-label={quantity.label()}
       aria-invalid={@mistake is not none}
-      aria-describedby="unit-{setting.name} doubt-{setting.name} mistake-{setting.name}"
+      aria-describedby="unit-{quantity.name()} doubt-{quantity.name()} mistake-{quantity.name()}"
       value={@mistake?.typed else number}
       on.change={enter(value)}
       on.keydown.enter={enter_if_retyped(value)}
       on.blur={enter_if_retyped(value)}
       on.keydown.escape={(@mistake, @has_typed) = (none, false)}
     />
-    <span class="unit" id="unit-{setting.name}">{setting.unit}</span>
+    <span class="unit" id="unit-{quantity.name()}">{quantity.unit()}</span>
     if @is_in_doubt {
-      <span class="doubt" id="doubt-{setting.name}" data-tip="In doubt at this boiling point">
+      <span class="doubt" id="doubt-{quantity.name()}" data-tip="In doubt at this boiling point">
         <Icon name={icons.triangle_alert}/>
         <span class="sr-only">"In doubt at this boiling point"</span>
       </span>
     }
   </label>
   if @mistake is some(mistake) {
-    <p class="mistake" id="mistake-{setting.name}" role="alert">
+    <p class="mistake" id="mistake-{quantity.name()}" role="alert">
       "{mistake.reason} Still using {number}."
     </p>
   }

@@ -57,6 +57,7 @@ test "each field has its own number and unit" {
   expect List.filled_by(labels.size, i => "{labels[i]} {tab.value(labels[i])} {units[i]}") == [
     "Salt in 546.4 °C",
     "Salt out 302.3 °C",
+    "Salt flow 688.0 kg/s",
     "Salt minimum 243.6 °C",
     "Salt heat capacity 1.517 kJ/kg·K",
     "Hot tank holds 15796 t",

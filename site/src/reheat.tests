@@ -20,7 +20,7 @@ test "ticking Reheat adds its fields, unticking forgets them, and each is a step
   expect not tab.is_checked("Reheat") and not tab.is_visible("Reheat in")
   tab.click("Reheat")
   expect numbers(tab) == ["324.7", "520.0", "90", "2.250"] and tab.is_visible("Design accepted")
-  expect tab.texts(css(".field .unit"))[13..] == ["°C", "°C", "%", "kJ/kg·K"]
+  expect tab.texts(css(".field .unit"))[14..] == ["°C", "°C", "%", "kJ/kg·K"]
   expect figures(tab) == ["882.3 kg/s", "5.6 h", "33.7 K", "328.6 MW"]
   expect pinch(tab) == "33.7 K where boiling starts"
 
