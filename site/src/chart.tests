@@ -1,6 +1,6 @@
 import test_tabs { BrowserTab, css }
 import ./samples { reheated }
-import ./steps { enter, open_on, open_plain, open_uneven }
+import ./steps { enter, open_on, open_plain, open_reheated_tower, open_uneven }
 
 with test_tabs
 
@@ -161,6 +161,20 @@ test "the close-up holds the whole marker, with a label at each end" {
   // The salt's label goes by its rounded temperature.
   expect (percent_in(tab, css(".close-up .tone-salt"), "top") - salt).abs() < 0.1
   expect (percent_in(tab, css(".close-up .tone-water"), "top") - water).abs() < 0.001
+}
+
+test "the close-up's labels hide any line behind them, but not the pinch's marker" {
+  tab = open_reheated_tower()
+  tab.resize(each(1400, 360), 900)
+  enter(tab, "Reheat in", "460")
+  enter(tab, "Salt out", "295")
+
+  // What comes after the lines is drawn over them.
+  expect tab.texts(css(".close-up svg ~ span")) == ["Salt 472.9 °C", "Reheat 460.0 °C"]
+  for label in [css(".close-up .tone-salt"), css(".close-up .tone-reheater")] {
+    expect tab.attribute(label, "style")?.contains("background-color: var(--paper)") == true
+    expect not tab.bounding_box(label).overlaps(tab.bounding_box(css(".close-up .pinch")))
+  }
 }
 
 test "the ticks and the rings are at the temperatures that they give" {
