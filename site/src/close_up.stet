@@ -28,7 +28,12 @@ pub view CloseUp(design: Design) {
     >
       <Curves design={design} axis={axis}/>
     </svg>
-    <span class="tone-salt" class.upper={salt >= water} style.top="{axis.y(F64(salt))}%" style.background-color={backing}>
+    <span
+      class="tone-salt"
+      class.upper={salt >= water}
+      style.top="{axis.y(F64(salt))}%"
+      style.background-color={backing}
+    >
       "Salt {salt} °C"
     </span>
     <span
