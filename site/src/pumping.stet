@@ -77,9 +77,6 @@ pub proof fn entered_flow_is_enough(design: Design, flow: Int, corner: Corner) {
     shown_flow_is_least(design, pumped.salt_out, flow)
     if is_accepted(pumped) {
       shown_flow_is_enough(pumped, corner)
-      prove total_heat(pumped) == total_heat(design)
-        and heat_up_to(pumped, corner) == heat_up_to(design, corner)
-        and water_at(pumped, corner) == water_at(design, corner)
       more_salt_gives_more(
         shown_flow(pumped).units,
         flow,
