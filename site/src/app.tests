@@ -3,10 +3,10 @@ import random
 import test_tabs { BrowserTab, css, open_tab }
 import ./design { Design, Reheat, Tenths }
 import ./examples { reheated_tower, tower }
-import ./model { Model, is_nearest, is_rounded_down, is_rounded_up, is_within }
+import ./model { Model, is_nearest, is_rounded_down, is_rounded_up, is_within, salt_out_at }
 import ./samples { uneven }
 import ./setting { Setting }
-import ./steps { figures, open_on }
+import ./steps { enter, figures, open_on }
 
 with test_tabs
 
@@ -22,6 +22,7 @@ fn expect_model(tab: BrowserTab, design: Design) {
   exact = Model(design)
   [flow, hours, pinch, duty] = numbers(tab, ".figures .value") else panic("not four figures")
   expect is_rounded_up(flow, exact.flow) and is_nearest(duty, exact.duty)
+  expect tab.value("Salt flow") == "{flow}"
   expect is_rounded_down(hours, exact.hours) and is_rounded_down(pinch, exact.pinch)
 
   salt = numbers(tab, ".readings .salt")
@@ -124,6 +125,17 @@ test "the figures agree with the model at the greatest flow and at the least" {
   expect_model(tab, design)
   tab.type("Time of night", "720")
   expect tab.is_visible(at_sunrise)
+
+  flow = if base == greatest { 5_000_000_000.0 } else { 0.2 }
+  enter(tab, "Salt flow", flow.to_fixed(1))
+  if base == least {
+    expect tab.has_text(css(".mistake"), "too much")
+    return
+  }
+
+  salt_out = Tenths.read(tab.value("Salt out")) else panic("not a number")
+  expect salt_out != design.salt_out and is_rounded_down(salt_out, salt_out_at(design, flow))
+  expect_model(tab, Design { ..design, salt_out })
 }
 
 test "the page fits a phone" {
