@@ -40,12 +40,14 @@ would leave, and changes no other number and no caution.
 
 - The flow isn't locked or saved. A later change to another number leaves Salt out alone, and the flow follows.
 - Salt out is rounded down to a tenth, so the pinch never looks better than it is at the flow that was
-  entered. The field, the figures and the hours then go by that Salt out, so the flow may be a little
-  less than was entered. On the power tower, 700 becomes 699.8. The less the salt cools, the larger that step.
+  entered. The field and the figures then go by that Salt out, so the flow may be a little less than was
+  entered, and the hours that much longer. On the power tower, 700 becomes 699.8. The less the salt
+  cools, the larger that step.
 - A flow is refused as too little if it's zero or less, or the salt would leave below 0 °C, and as too
   much if the salt would cool by less than 0.1 K. Both go by the exact temperature. Any other is taken,
   even if the design is then rejected.
-- Entering the flow that's already shown changes nothing, and is never refused.
+- Entering the flow that's already shown changes nothing, and is never refused. In a frozen tab,
+  that's the flow on its screen. Any other is entered in the newest saved design.
 
 ## Reheat
 
@@ -101,8 +103,12 @@ The balance is worked in exact fractions. These are **proved** for every design 
 | At night the hot tank empties at the salt's flow, to the tonne, and the town is lit for exactly the tank's hours. "Lit until" gives the minute in which it runs dry. A rejected design isn't run. | night.stet |
 | Dragging a ring changes only that temperature. Dragging the salt's line changes only its two ends, and keeps its flow. | drag.stet |
 | The graph's scale holds the curves, the reheat's line and the minimum pinch's bands. | axis.stet |
-| A number that's entered is used exactly if it's within its field's limits, and is otherwise refused. The limits rule out nothing that a design can hold. | entry.stet, setting.stet |
-| A new boiling point takes along an end of the water's curve only if it passes that end, and just that far. Apart from that, an entry changes no other number. | design.stet, setting.stet |
+| Entering a salt flow puts Salt out where that much salt would leave, rounded down to a tenth. It changes no other number and no caution. The design's own flow, as it's shown, changes nothing. | pumping.stet, entry.stet |
+| Any other flow is too little exactly when it's zero or less or would leave below 0 °C, and too much exactly when it would cool by less than 0.1 K. The rest are taken. | pumping.stet, entry.stet |
+| The flow that's then shown is no more than was entered. If the design is accepted, pumping the entered flow keeps the pinch and the salt at or above their minimums. | pumping.stet |
+| The flow that's shown for any Salt out, such as the least flow, is never too little. If it's taken, it reads the same again. | pumping.stet |
+| Any other number that's entered is used exactly if it's within its field's limits, and is otherwise refused. The limits rule out nothing that a design can hold. | entry.stet, setting.stet |
+| A new boiling point takes along an end of the water's curve only if it passes that end, and just that far. Apart from that and the salt flow, an entry changes no other number. | design.stet, setting.stet |
 | New reheat starts at the boiling point, Steam out, 90% and 2.250, and changes nothing else. No entry adds reheat, and no boiling point moves it. | design.stet, setting.stet |
 | Choosing a pressure is like entering its boiling point and its latent heat. A higher pressure has a higher boiling point and less latent heat. | steam_table.stet |
 | An accepted design can be kept, once, and a rejected one never is. Keeping or removing one leaves the others as they were, in order. | shortlist.stet |
@@ -123,9 +129,10 @@ The proofs stop at these, which are **only tested**:
 - All that the page draws and says, including that it shows the proved figures and that each control
   calls the proved rule. For a color, such as a rejected design's gray, the tests see the class and
   not the style sheet. That rings and labels stay apart is measured in Chromium, down to 360 pixels wide.
+  For the close-up's labels, the tests see that they have a background, and not the pixels.
 - The temperature at which the salt must arrive, when no flow is enough.
 - Turning a pointer's travel into degrees, the snap to the least flow, reading a typed number, each
-  field's range, and writing a minute as a time of day.
+  field's range, the words of a refusal, and writing a minute as a time of day.
 - Undo, saving, links, two tabs at once, and that doubt and reheat go along through each of them. Also
   that a design that's replaced is added to the earlier ones.
 - That two entries read differently if their ends differ, or only one has reheat.
@@ -158,7 +165,7 @@ if a number is out of range or its ends are out of order, and a saved list if it
   back to the number in use, and a notice says that the entry wasn't used.
 - A copied link that's been cut short is refused. So its last number, the minimum pinch, has to be
   written with its decimal place. In a link that's written in another order, a cut can go unnoticed.
-- Each number has a range, such as 0 to 900 °C, which its field gives if an entry is outside it.
+- Each number but the salt flow has a range, such as 0 to 900 °C, which its field gives if an entry is outside it.
 - The examples aren't any real plant's data. The boiling data were written from memory of the steam
   tables, and so were the equations that test them. Check them before you rely on them.
 
@@ -166,6 +173,7 @@ if a number is out of range or its ends are out of order, and a saved list if it
 
 - Thousands of earlier designs are slow to open, if they share their end temperatures, since every pair
   is compared. That took about 2 s for 1,000 and 6 s for 3,000.
+- A flow of 100,000 kg/s or more may not fit its field, and then ends in "…". The figures give it in full.
 - A tab that's still running an older version of the page drops what it doesn't know, such as reheat or
   doubt, when it saves or opens a link. Reload old tabs after an update.
 
