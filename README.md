@@ -82,42 +82,59 @@ and an accepted design can still be kept and run.
 
 ## Its rules
 
-The balance is worked in exact fractions. These are **proved** for every design that can be entered.
+The balance is worked in exact fractions. The rules in these tables are **proved** for every design
+that can be entered.
 
-| Rule | In site/src |
+The hours and the night go by the design's exact flow. The flow that's shown, or one that you entered,
+can be a little more, and pumping that would empty the tank sooner than the page says.
+
+| Heat and flow | In site/src |
 |-|-|
 | The heat lost by the salt equals the heat gained by the water, in each exchanger and in all three. | heat.stet |
-| The same holds in the superheater and in the reheater, each with its part of the salt, which leaves both at one temperature. The two parts make the whole flow. An idle branch gets none, unless both are idle. | heat.stet |
+| The same holds in each of the two branches, the superheater and the reheater. All the salt takes one or the other, and leaves both at one temperature. A branch that takes no heat gets no salt, unless neither takes any. | heat.stet |
 | Each branch's salt flow is rounded up, and together they're at most 0.1 kg/s above the flow that's shown. | heat.stet |
 | The total megawatts equal both the water's gain and the salt's loss, each worked out from the entered numbers. | heat.stet |
-| The tank's hours, at the salt's flow, use exactly the salt that it holds. | heat.stet |
+| The tank's hours use exactly the salt that it holds. | heat.stet |
 | The hours and the pinch are rounded down to a tenth, and the salt flow is rounded up. | heat.stet, pinch.stet |
-| Pumping an accepted design's flow, as it's shown, keeps the pinch and the salt at or above their minimums. | verdict.stet |
 | The three rounded shares total exactly 100%, and each is within 0.1 of its exact value. | shares.stet |
-| The exchangers' megawatts add up to the rounded total, and each is within 0.1 MW of its exact value. None is negative, and an idle exchanger has none. | shares.stet |
-| The two branches' megawatts add up to the third share's, and each is within 0.1 MW of its exact value. An idle branch has none. | shares.stet |
-| The pinch is the salt's temperature less the water's, and the curves are nowhere closer, even between the kinks or inside the reheater. A tie goes to the first place, and without reheat it's never in the reheater. | pinch.stet, heat.stet |
-| A design is rejected exactly when its pinch or its salt is below the entered minimum. An accepted design's curves never touch. | verdict.stet |
-| A design without reheat has the verdict that it had before there was any. | verdict.stet |
-| The least flow is accepted, and no other outlet temperature, in tenths of a degree, is accepted with less. If any is accepted, one is found. The advice gives its flow and its hours. | least_flow.stet, wording.stet |
+| The exchangers' megawatts add up to the rounded total, and the two branches' add up to the third share's. Each is within 0.1 MW of its exact value and is never negative. One that takes no heat has 0. | shares.stet |
 | At night the hot tank empties at the salt's flow, to the tonne, and the town is lit for exactly the tank's hours. "Lit until" gives the minute in which it runs dry. A rejected design isn't run. | night.stet |
+
+| The pinch and the verdict | In site/src |
+|-|-|
+| The pinch is the salt's temperature less the water's, and the curves are nowhere closer, even between the kinks or inside the reheater. | pinch.stet, heat.stet |
+| In a tie, the pinch is at the place nearest the cold end, with the reheater's two ends counted last. Without reheat, it's never in the reheater. | pinch.stet |
+| A design is rejected exactly when its pinch or its salt is below the entered minimum. An accepted design's curves never touch. | verdict.stet |
+| Pumping an accepted design's flow, as it's shown, keeps the pinch and the salt at or above their minimums. | verdict.stet |
+| A design without reheat gets the same verdict as it did before the page had reheat. | verdict.stet |
+| If any Salt out, in tenths of a degree, would be accepted, the least flow is found. It's accepted, and no other Salt out is accepted with less. The advice gives its flow and its hours. | least_flow.stet, wording.stet |
+
+| Entering a salt flow | In site/src |
+|-|-|
+| Entering the flow that's already shown changes nothing. | pumping.stet, entry.stet |
+| Any other flow is refused as too little if it's zero or less or the salt would leave below 0 °C, and as too much if the salt would cool by less than 0.1 K. The rest are taken. | pumping.stet, entry.stet |
+| A new flow puts Salt out where that much salt would leave, rounded down to a tenth. It changes no other number and no caution. | pumping.stet, entry.stet |
+| The flow that's then shown is no more than you entered. If the design is accepted, pumping what you entered keeps the pinch and the salt at or above their minimums. | pumping.stet |
+| If you note the flow, move only Salt out, and enter that flow again, it's never refused as too little. If it's taken, the field shows that same flow. Salt out and the verdict may not be what they were. | pumping.stet |
+
+| Other changes to a design | In site/src |
+|-|-|
+| Any other number that's entered is used exactly if it's within its field's limits, and is otherwise refused. The limits rule out nothing that a design can hold. | entry.stet, setting.stet |
+| Such an entry changes no other entered number, except that a boiling point that passes Water in or Steam out takes it along, just that far. | design.stet, setting.stet |
+| Choosing a pressure is like entering its boiling point and its latent heat. A higher pressure has a higher boiling point and less latent heat. | steam_table.stet |
+| New reheat starts at the boiling point, Steam out, 90% and 2.250, and changes nothing else. No entry adds reheat, and no boiling point moves it. | design.stet, setting.stet |
 | Dragging a ring changes only that temperature. Dragging the salt's line changes only its two ends, and keeps its flow. | drag.stet |
 | The graph's scale holds the curves, the reheat's line and the minimum pinch's bands. | axis.stet |
-| Entering a salt flow puts Salt out where that much salt would leave, rounded down to a tenth. It changes no other number and no caution. The design's own flow, as it's shown, changes nothing. | pumping.stet, entry.stet |
-| Any other flow is too little exactly when it's zero or less or would leave below 0 °C, and too much exactly when it would cool by less than 0.1 K. The rest are taken. | pumping.stet, entry.stet |
-| The flow that's then shown is no more than was entered. If the design is accepted, pumping the entered flow keeps the pinch and the salt at or above their minimums. | pumping.stet |
-| The flow that's shown for any Salt out, such as the least flow, is never too little. If it's taken, it reads the same again. | pumping.stet |
-| Any other number that's entered is used exactly if it's within its field's limits, and is otherwise refused. The limits rule out nothing that a design can hold. | entry.stet, setting.stet |
-| A new boiling point takes along an end of the water's curve only if it passes that end, and just that far. Apart from that and the salt flow, an entry changes no other number. | design.stet, setting.stet |
-| New reheat starts at the boiling point, Steam out, 90% and 2.250, and changes nothing else. No entry adds reheat, and no boiling point moves it. | design.stet, setting.stet |
-| Choosing a pressure is like entering its boiling point and its latent heat. A higher pressure has a higher boiling point and less latent heat. | steam_table.stet |
+
+| Cautions and lists | In site/src |
+|-|-|
+| The water's and the steam's heat capacity each belong to a boiling point, and a new boiling point, a pressure or a drag doesn't change which. Entering one ties it to the present boiling point, and no other entry does. Confirming ties both, and changes no number. | design.stet, setting.stet, steam_table.stet, drag.stet |
+| A design has a caution for each capacity that belongs to another boiling point, and one if it boils above 373.9 °C. It has no others. | caution.stet |
+| A capacity's caution doesn't change the verdict, the pinch, the flow, the hours, any exchanger's heat or the least flow's Salt out. | caution.stet |
 | An accepted design can be kept, once, and a rejected one never is. Keeping or removing one leaves the others as they were, in order. | shortlist.stet |
-| A design that's added to the earlier ones is there, unless it's an example, and no other is lost. | earlier.stet |
-| Clearing the earlier designs empties the list. Putting them back restores it, in order, and loses none that were added since. | earlier.stet |
-| A new boiling point or pressure leaves each capacity belonging where it did. Entering a capacity settles just that one, and no other entry or drag does. Confirming settles both, and changes no number. | design.stet, setting.stet, steam_table.stet, drag.stet |
-| A design has a caution for each capacity that's in doubt, with the boiling point that it belongs to, and one if it boils above 373.9 °C. It has no others. | caution.stet |
-| Doubt doesn't change the verdict, the pinch, the flow, the hours, any exchanger's heat or the least flow's outlet. | caution.stet |
-| Two different designs in a list have different ends, or only one has reheat, or both are given a detail whose text differs. No detail is given that the whole list has in common. | contrast.stet |
+| Adding a design to Earlier designs loses no other. It's then in the list, unless it's one of the examples. | earlier.stet |
+| Clearing Earlier designs empties the list. Putting them back loses none of them, nor any that were added since. If none were added, their order is as it was. | earlier.stet |
+| When two listed designs are found to look alike, both get a detail that tells them apart. No detail is given that the whole list has in common. | contrast.stet |
 
 The proofs stop at these, which are **only tested**:
 
@@ -127,15 +144,19 @@ The proofs stop at these, which are **only tested**:
 - That the figures without reheat are as they were. before_reheat.tests has the old page's totals for
   2,000 designs.
 - All that the page draws and says, including that it shows the proved figures and that each control
-  calls the proved rule. For a color, such as a rejected design's gray, the tests see the class and
+  calls the proved rule. So no proof says that what you type or drag takes effect. REVIEWS.md has two
+  cases where it doesn't, when a drag follows typing with no Enter between them.
+- How the page looks. For a color, such as a rejected design's gray, the tests see the class and
   not the style sheet. That rings and labels stay apart is measured in Chromium, down to 360 pixels wide.
   For the close-up's labels, the tests see that they have a background, and not the pixels.
 - The temperature at which the salt must arrive, when no flow is enough.
 - Turning a pointer's travel into degrees, the snap to the least flow, reading a typed number, each
   field's range, the words of a refusal, and writing a minute as a time of day.
 - Undo, saving, links, two tabs at once, and that doubt and reheat go along through each of them. Also
-  that a design that's replaced is added to the earlier ones.
-- That two entries read differently if their ends differ, or only one has reheat.
+  that a design that's replaced is added to Earlier designs, and the order of those that are put back
+  behind newer ones.
+- Finding which listed designs look alike, and that the rest read differently, by their end
+  temperatures or their reheat.
 - The exchangers' size (UA).
 - The boiling data's values. They agree with equations for saturated water, to the nearest 0.1 K and
   within 0.4 kJ/kg.
@@ -144,7 +165,8 @@ The proofs stop at these, which are **only tested**:
   the cautions, a list's details, entering and keeping are proved not to.
 
 What comes from a link or from the browser's storage is **checked at run time**. A design is refused
-if a number is out of range or its ends are out of order, and a saved list if it has a rejected design.
+if a number is out of range or its ends are out of order. The whole list of kept designs is refused if
+one of them is rejected. A refused link gets a notice, and refused saved work doesn't.
 
 ## Where the brief was silent
 
