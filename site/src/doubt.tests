@@ -4,7 +4,7 @@ import random
 import test_tabs { BrowserTab, css, open_blank_tab, open_tab }
 import ./design { Design }
 import ./examples { tower }
-import ./steps { cautions_shown, copy_query, enter, figures, open_example }
+import ./steps { cautions_shown, copy_query, enter, figures, marked_fields, open_example }
 
 with test_tabs
 
@@ -15,8 +15,6 @@ fn doubt(capacity: Str, boiling_point: Str) -> Text {
 fn both(boiling_point: Str) -> List<Text> {
   [doubt("Water", boiling_point), doubt("Steam", boiling_point)]
 }
-
-fn marked_fields(tab: BrowserTab) -> List<Text> { tab.texts(css(".doubted > :first-child")) }
 
 test "a new pressure puts both capacities in doubt, and the design is still accepted" {
   tab = open_tab("/")

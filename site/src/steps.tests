@@ -1,6 +1,6 @@
 // What the page tests have in common.
 import json
-import test_tabs { BrowserTab, css, open_tab }
+import test_tabs { BrowserTab, css, open_blank_tab, open_tab }
 import ./design { Design }
 import ./examples { Example }
 import ./samples { plain, uneven }
@@ -20,11 +20,29 @@ pub fn open_on(design: Design) -> BrowserTab {
 pub fn open_plain() -> BrowserTab { open_on(plain) }
 pub fn open_uneven() -> BrowserTab { open_on(uneven) }
 
+pub fn open_sized(width: Int, height: Int, has_touch: Bool = false) -> BrowserTab {
+  tab = open_blank_tab()
+  if has_touch { tab.add_touch_screen() }
+  tab.visit("/")
+  tab.resize(width, height)
+  tab
+}
+
+// The power tower at 160 bar and its least flow, which is 610.6 kg/s. Both capacities are in doubt.
+pub fn open_doubted() -> BrowserTab {
+  tab = open_sized(1400, 1000)
+  tab.type("Pressure", "160 bar")
+  tab.click("Use the least flow")
+  tab
+}
+
 pub fn figures(tab: BrowserTab) -> List<Text> { tab.texts(css(".figures .value")) }
 
 pub fn verdict(tab: BrowserTab) -> List<Text> { tab.texts(css(".verdict h2, .verdict p")) }
 
 pub fn cautions_shown(tab: BrowserTab) -> List<Text> { tab.texts(css(".results .caution p")) }
+
+pub fn marked_fields(tab: BrowserTab) -> List<Text> { tab.texts(css(".doubted > :first-child")) }
 
 pub fn open_example(tab: BrowserTab, example: Example) {
   tab.click("Examples")
