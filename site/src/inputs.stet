@@ -99,12 +99,18 @@ fn Quantity.text_in(self, design: Design) -> Text? {
   }
 }
 
+// Text that's yet to be entered. `is_only_added` is whether it has only ever been longer than what
+// the field held before, so that none of that has been typed again.
+data Typing { text: Text, is_only_added: Bool }
+
 // An entry that was refused. It stays in its field, to be corrected.
 data Mistake { typed: Text, reason: Text }
 
 view Field(quantity: Quantity) {
+  // Only this is ever entered. A browser's own idea of a change misses a number that's typed again,
+  // and counts one that's put back.
+  var typing: Typing? = none
   var mistake: Mistake? = none
-  var has_typed = false
   live in_use = quantity.text_in(workbench.design)
   live capacity = Capacity.all.first_where(it => quantity == :setting(setting_for(it)))
   live is_in_doubt = @capacity?.is_in_doubt(workbench.design) else false
@@ -122,8 +128,19 @@ view Field(quantity: Quantity) {
     )
   }
 
-  fn enter(typed: Str) {
-    @has_typed = false
+  // Deleting stray keys takes them back, and doesn't enter the number that's left.
+  fn note_typing(text: Str) {
+    before = @mistake?.typed else @in_use else return
+    was_only_added = @typing?.is_only_added else true
+    if @typing is not none and was_only_added and text == before {
+      @typing = none
+    } else {
+      @typing = Typing { text, is_only_added: was_only_added and text.size > before.size }
+    }
+  }
+
+  fn end_entry() {
+    typed = @typing.take()?.text else return
 
     // Even in a tab that was frozen, a capacity is entered for the boiling point on the screen, and
     // the flow on the screen changes nothing.
@@ -143,17 +160,15 @@ view Field(quantity: Quantity) {
     @mistake = none
   }
 
-  // Typing the same capacity again is an entry too, though a browser reports no change.
-  fn enter_if_retyped(typed: Str) {
-    if @is_in_doubt and @has_typed and typed == @in_use { enter(typed) }
-    @has_typed = false
+  fn press(event: KeyEvent) {
+    if event.key == "Enter" { end_entry() }
+    if event.key == "Escape" { (@typing, @mistake) = (none, none) }
   }
 
   // With no reheat, its fields draw nothing. They're still here to tell of a refused entry.
   number = @in_use else return
 
-  // If the input itself had on.input, its value would be put back after each key.
-  <label class="field" class.doubted={@is_in_doubt} on.input={@has_typed = true}>
+  <label class="field" class.doubted={@is_in_doubt}>
     <span>{quantity.label()}</span>
     <input
       inputmode="decimal"
@@ -161,11 +176,11 @@ view Field(quantity: Quantity) {
       aria-label={quantity.label()}
       aria-invalid={@mistake is not none}
       aria-describedby="unit-{quantity.name()} doubt-{quantity.name()} mistake-{quantity.name()}"
-      value={@mistake?.typed else number}
-      on.change={enter(value)}
-      on.keydown.enter={enter_if_retyped(value)}
-      on.blur={enter_if_retyped(value)}
-      on.keydown.escape={(@mistake, @has_typed) = (none, false)}
+      value={@typing?.text else @mistake?.typed else number}
+      on.input={note_typing(value)}
+      on.change={end_entry()}
+      on.blur={end_entry()}
+      on.keydown={press(event)}
     />
     <span class="unit" id="unit-{quantity.name()}">{quantity.unit()}</span>
     if @is_in_doubt {
