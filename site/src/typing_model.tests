@@ -26,6 +26,8 @@ fn Field.number(self, design: Design, change: Int = 0) -> Text {
 
 data Model {
   design: Design,
+  past: List<Design> = [],
+  future: List<Design> = [],
   fields: List<Field>,
   current: Int = 0,
   typing: Text? = none,
@@ -41,11 +43,17 @@ fn Model.text(self, field: Int) -> Text {
 }
 
 fn Model.show(edit self, next: Design) {
-  if next == @design { return }
   @design = next
   for edit field in @fields {
     if field.refused.take() is not none { @notices_due += 1 }
   }
+}
+
+fn Model.change(edit self, next: Design) {
+  if next == @design { return }
+  @past.push(@design)
+  @future.clear()
+  @show(next)
 }
 
 fn Model.forget_typing(edit self) { (@typing, @strays) = (none, 0) }
@@ -62,7 +70,7 @@ fn Model.end_entry(edit self) {
   }
 
   @fields[@current].refused = none
-  @show(next)
+  @change(next)
 }
 
 type Step =
@@ -74,6 +82,8 @@ type Step =
   | enter
   | leave
   | escape
+  | undo
+  | redo
   | pressure
 
 fn Model.take_step(edit self, tab: BrowserTab, step: Step) {
@@ -112,11 +122,29 @@ fn Model.take_step(edit self, tab: BrowserTab, step: Step) {
       @forget_typing()
       @fields[@current].refused = none
     }
+    :undo => {
+      tab.press("ctrl+z")
+      if @typing is not none {
+        @forget_typing()
+      } else if field.refused is not none {
+        @fields[@current].refused = none
+      } else if @past.pop() is some(before) {
+        @future.push(@design)
+        @show(before)
+      }
+    }
+    :redo => {
+      tab.press("ctrl+shift+z")
+      if @typing is none and @future.pop() is some(after) {
+        @past.push(@design)
+        @show(after)
+      }
+    }
     :pressure => {
       @end_entry()
       pressure = if @design.boiling_point == 347.4 { Pressure.bar_60 } else { :bar_160 }
       tab.type("Pressure", "{pressure.bar} bar")
-      @show(pressure.set_in(@design))
+      @change(pressure.set_in(@design))
     }
   }
 }
@@ -133,8 +161,11 @@ test "in every field, what's entered is used or refused, and what's taken back d
 
   tab = open_on(model.design)
   var rng = random.new(seed)
+
+  // Undo reaches the design only when nothing is typed, so these steps are drawn more often.
+  steps = Step.all[..] + [Step.enter, :undo, :undo, :redo]
   for _ in 0..50 {
-    model.take_step(tab, Step.all[rng.below(Step.all.size)])
+    model.take_step(tab, steps[rng.below(steps.size)])
     expect tab.stored(:local, "design") == json.encode(model.design)
     for i, field in model.fields { expect tab.value(field.label()) == model.text(i) }
     expect tab.count(css(".mistake")) == model.fields.count(it => it.refused is not none)
