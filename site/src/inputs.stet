@@ -1,4 +1,5 @@
 // The fields for a design's numbers.
+import browser
 import icons { Icon }
 import widgets/toasts
 import ./design { Capacity, Design }
@@ -6,6 +7,7 @@ import ./entry
 import ./heat { shown_flow }
 import ./setting { Setting, setting_for }
 import ./steam_table { Pressure, pressure_of }
+import ./toolbar
 import ./workbench
 
 pub view Inputs() {
@@ -106,6 +108,11 @@ data Typing { text: Text, is_only_added: Bool }
 // An entry that was refused. It stays in its field, to be corrected.
 data Mistake { typed: Text, reason: Text }
 
+// A browser's menu has its own Undo and Redo, and the old text that they bring back isn't typing.
+fn is_from_history(event: EventHandle) -> Bool {
+  browser.event_of(event)?.as<InputEvent>()?.input_type is some("historyUndo" | "historyRedo")
+}
+
 view Field(quantity: Quantity) {
   // Only this is ever entered. A browser's own idea of a change misses a number that's typed again,
   // and counts one that's put back.
@@ -160,9 +167,19 @@ view Field(quantity: Quantity) {
     @mistake = none
   }
 
+  fn take_back() {
+    if @typing is none { @mistake = none } else { @typing = none }
+  }
+
   fn press(event: KeyEvent) {
     if event.key == "Enter" { end_entry() }
     if event.key == "Escape" { (@typing, @mistake) = (none, none) }
+
+    // The keys for Undo and Redo go on to the design, unless there's text for them to stop at.
+    shortcut = toolbar.shortcut_for(event) else return
+    if @typing is none and (@mistake is none or shortcut == :redo) { return }
+    event.stop_propagation()
+    if shortcut == :undo { take_back() }
   }
 
   // With no reheat, its fields draw nothing. They're still here to tell of a refused entry.
@@ -177,7 +194,7 @@ view Field(quantity: Quantity) {
       aria-invalid={@mistake is not none}
       aria-describedby="unit-{quantity.name()} doubt-{quantity.name()} mistake-{quantity.name()}"
       value={@typing?.text else @mistake?.typed else number}
-      on.input={note_typing(value)}
+      on.input={if is_from_history(event.handle) { take_back() } else { note_typing(value) }}
       on.change={end_entry()}
       on.blur={end_entry()}
       on.keydown={press(event)}

@@ -8,7 +8,7 @@ import ./summary { Summary }
 import ./wording
 import ./workbench
 
-type Shortcut = undo | redo
+pub type Shortcut = undo | redo
 
 const commands = [
   shortcuts.Command { id: Shortcut.undo, label: "Undo", keys: "mod+z" },
@@ -17,9 +17,14 @@ const commands = [
 
 var listener = shortcuts.Listener()
 
+// The listener would leave these keys to a text field, whose own Undo knows nothing of the design.
+pub fn shortcut_for(event: KeyEvent) -> Shortcut? {
+  @listener.press(KeyEvent { ..event, in_text_field: false }, commands)
+}
+
 pub fn press(event: KeyEvent) {
   if event.key == "Escape" { workbench.cancel_drag() }
-  shortcut = @listener.press(event, commands) else return
+  shortcut = shortcut_for(event) else return
   match shortcut {
     :undo => workbench.step_back()
     :redo => workbench.step_forward()
