@@ -1,6 +1,12 @@
 // A drag that starts while a field has typing in it.
+import json
 import test_tabs { BrowserTab, css, role }
-import ./drag { Grip }
+import ./axis { Axis }
+import ./design { Design }
+import ./drag { Drag, Grip }
+import ./entry
+import ./examples { reheated_tower }
+import ./setting { Setting }
 import ./steps { figures, open_sized, verdict }
 
 with test_tabs
@@ -92,4 +98,53 @@ test "an entry that a drag ends may be refused, and canceling the drag doesn't h
 
   hold(tab, :end(:salt_out), is_finger).rise(40.0)
   expect tab.is_visible("Your entry for Salt minimum, “350.25”, was refused and hasn't been used.")
+}
+
+const grips: List<Grip> = [
+  :salt_line,
+  :end(:salt_in),
+  :end(:salt_out),
+  :end(:water_in),
+  :end(:steam_out),
+  :end(:reheat_in),
+  :end(:reheat_out),
+]
+
+data Entry { label: Text, typed: Text, gives: Design }
+
+// A grip follows Salt flow, the fields that it moves, and its share of the others.
+fn entries_before(grip: Grip) -> List<Entry> {
+  var entries: List<Entry> = [
+    Entry { label: "Salt flow", typed: "950", gives: entry.enter_flow(reheated_tower, "950") },
+  ]
+  for i, setting in Setting.all {
+    is_moved = grip == :end(setting) or (grip == :salt_line and setting is :salt_in | :salt_out)
+    if not is_moved and grips[i % grips.size] != grip { continue }
+    value = (setting.value_in(reheated_tower) else panic("it has every number")) * 103 / 100
+    gives = setting.set_in(reheated_tower, value)
+    entries.push(Entry { label: setting.label, typed: setting.format(value), gives })
+  }
+
+  entries
+}
+
+test "whatever is typed and then grabbed, the drag goes on from the entry, as a step of its own" {
+  set_time_limit(240s)
+  (is_finger, grip) = (each(false, true), grips[each(0..grips.size)])
+  tab = open_sized(1400, 1000, has_touch: is_finger)
+  tab.store(:local, "design", json.encode(reheated_tower))
+  for it in entries_before(grip) {
+    tab.type(it.label, it.typed)
+    pointer = hold(tab, grip, is_finger)
+    span = Axis.around(it.gives).span()
+    pointer.rise_degrees(-20.0, span)
+    pointer.let_go()
+    dragged = Drag { grip, pointer: 0, start: it.gives, start_y: 0.0, rise: -20.0 / span }.design()
+    for design in [dragged, it.gives] {
+      expect tab.stored(:local, "design") == json.encode(design)
+      tab.press("ctrl+z")
+    }
+
+    expect tab.stored(:local, "design") == json.encode(reheated_tower) and tab.is_disabled("Undo")
+  }
 }
