@@ -35,6 +35,21 @@ pub fn change<E>(make: fn(Design) -> Design fails E) fails E {
   @saved.set(next)
 }
 
+// Makes a change, and says so if a new boiling point takes an end along.
+pub fn change_data<E>(make: fn(Design) -> Design fails E) fails E {
+  change(current => {
+    next = make(current)
+    for end in [Setting.water_in, :steam_out] {
+      if next.boiling_point != current.boiling_point
+          and end.value_in(next) != end.value_in(current) {
+        toasts.show("{end.label} moved with the boiling point, to {next.boiling_point} °C.")
+      }
+    }
+
+    next
+  })
+}
+
 pub fn open(other: Design) {
   change(current => {
     if current != other { @replaced.change(it => it.add(current)) }
