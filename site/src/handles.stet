@@ -6,6 +6,7 @@ import ./design { Design }
 import ./drag { Grip }
 import ./rings { Ring, cold_rings, hot_rings }
 import ./setting { Setting }
+import ./typing
 import ./workbench
 
 pub view Handles(design: Design, axis: Axis) {
@@ -61,6 +62,10 @@ view Handle(ring: Ring, design: Design) {
 fn grab(grip: Grip, event: PointerEvent) {
   if event.button != 0 { return }
   graph = page.rect("#handles") else return
+
+  // The drag starts from the design, so that has to have whatever is being typed. A field isn't
+  // left until after this, and for a finger, not at all.
+  typing.end_entry()
   workbench.grab(grip, event.id, event.client_y - graph.y)
 }
 

@@ -73,6 +73,9 @@ view Field(quantity: Quantity) {
 
   fn press(event: KeyEvent) {
     if event.key == "Enter" { typing.end_entry() }
+
+    // A finger's drag leaves the focus here, but it's the drag that Escape and Undo take back.
+    if workbench.is_dragging { return }
     if event.key == "Escape" { typing.give_up(quantity) }
 
     // The keys for Undo and Redo go on to the design, unless there's text for them to stop at.

@@ -96,6 +96,8 @@ pub fn end_entry() {
 task forget_mistakes {
   restart on workbench.design
 
+  // A field that another tab has taken away can't be left, so its entry ends here.
+  if @pending is some(it) and it.quantity.text_in(workbench.design) is none { end_entry() }
   for quantity, refused in @mistakes {
     toasts.show(
       "Your entry for {quantity.label()}, “{refused.typed}”, was refused and hasn't been used.",

@@ -1,6 +1,8 @@
 // Typing in a field, and entering it or taking it back.
+import json
 import test_tabs { BrowserTab, css, open_tab }
-import ./steps { cautions_shown, enter, figures, marked_fields, open_doubted, verdict }
+import ./examples { reheated_tower, tower }
+import ./steps { cautions_shown, enter, figures, marked_fields, open_doubted, open_on, verdict }
 
 with test_tabs
 
@@ -77,4 +79,15 @@ test "the keys still work after Undo has taken away the field that they were pre
   expect not tab.is_checked("Reheat")
   for _ in 0..2 { tab.press("ctrl+shift+z") }
   expect tab.value("Reheat in") == "400.0"
+}
+
+test "typing outlasts another tab's change, and is told of if that takes its field away" {
+  tab = open_on(reheated_tower)
+  tab.type("Reheat in", "400")
+  tab.store(:local, "design", json.encode(Design { ..reheated_tower, hot_tank: 9000 }))
+  expect tab.value("Reheat in") == "400" and tab.value("Hot tank holds") == "9000"
+  tab.store(:local, "design", json.encode(tower))
+  expect tab.is_visible("Your entry for Reheat in, “400”, was refused and hasn't been used.")
+  tab.click("Reheat")
+  expect tab.value("Reheat in") == "324.7"
 }

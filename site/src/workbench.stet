@@ -18,6 +18,7 @@ var history = History<Design>.new()
 var held: Drag? = none
 
 pub live design = @held?.design() else @saved.value
+pub live is_dragging = @held is not none
 pub live graph_axis = @held?.axis() else Axis.around(@design)
 pub live least_flow = with_least_flow(@design)
 pub live earlier_designs = @replaced.value.designs
