@@ -1,6 +1,6 @@
 // A press counts if it's let go where it began, and not if it slides off.
 import test_tabs { BoundingBox, BrowserTab, css }
-import ./steps { cautions_shown, open_doubted }
+import ./steps { cautions_shown, enter, open_doubted, open_sized }
 
 with test_tabs
 
@@ -31,4 +31,59 @@ test "sliding off doesn't confirm the capacities or tick Reheat, and a click aft
   tab.type("Water heat capacity", "5.5")
   tab.click("They're still right")
   expect tab.value("Water heat capacity") == "5.500" and cautions_shown(tab).is_empty()
+}
+
+// At this width a caution moves every button but the toolbar's. One design is kept.
+fn open_with_every_button(has_touch: Bool = false, browser: Str = "tab") -> BrowserTab {
+  tab = open_sized(1200, 3000, has_touch: has_touch, browser: browser)
+  for button in ["Use the least flow", "Keep this design"] { tab.click(button) }
+  tab
+}
+
+test "no button does anything if a press slides off it, in any direction" {
+  set_time_limit(240s)
+  (right, down) = each((1.0, 0.0), (-1.0, 0.0), (0.0, 1.0), (0.0, -1.0))
+  tab = open_with_every_button()
+  enter(tab, "Boiling point", "320")
+  before = tab.screen()
+  for box in tab.bounding_boxes(css("button:enabled, .switch")) {
+    slide(tab, box, right * (box.width / 2.0 + 8.0), down * (box.height / 2.0 + 8.0))
+    expect tab.screen() == before
+  }
+}
+
+type Press = click | tap | slide_up | slide_down
+
+// The entry raises a caution, and enables the buttons that were disabled.
+fn screen_after(press: Press, button: Str, is_entered_first: Bool) -> Text {
+  tab = open_with_every_button(has_touch: press == :tap, browser: "{is_entered_first}")
+  tab.type("Boiling point", "320")
+  if is_entered_first { tab.press("enter") }
+  box = tab.bounding_box(css(button))
+  match press {
+    :click => slide(tab, box, 0.0, 0.0)
+    :tap => {
+      tab.finger_down(css(".page"), box.x + box.width / 2.0, box.y + box.height / 2.0)
+      tab.finger_up()
+    }
+    :slide_up | :slide_down if is_entered_first => {}
+    :slide_up => slide(tab, box, 0.0, -60.0)
+    :slide_down => slide(tab, box, 0.0, 60.0)
+  }
+
+  tab.screen()
+}
+
+test "a press that ends an entry does what it would after Enter, and nothing more if it slides off" {
+  set_time_limit(480s)
+  button = each(
+    ".advice button",
+    ".switch",
+    ".clock button",
+    ".chapter > header > button",
+    "[aria-label='Open design 1']",
+    "[aria-label='Remove design 1']",
+  )
+  press = Press.all[each(0..Press.all.size)]
+  expect screen_after(press, button, false) == screen_after(press, button, true)
 }
