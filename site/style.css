@@ -46,11 +46,6 @@ h2 { font: 600 1.3rem/1.3 var(--font-heading); }
 .chapter > header { display: flex; flex-wrap: wrap; gap: 0.6rem 2rem; align-items: end; justify-content: space-between; margin-bottom: 0.75rem; }
 .chapter > header button { border: 1px solid var(--rule); background: var(--paper); }
 
-/* Pressing a button ends any entry, which can raise or settle a caution, and so move the button.
-   While it's held, it reaches as far as it can be moved, so that it still gets its click. */
-:is(.results, .chapter > header) button { position: relative; }
-:is(.results, .chapter > header) button:active::before { content: ""; position: absolute; inset: -16rem 0; z-index: 10; }
-
 @media (max-width: 75rem) {
   .bench { grid-template: "chart results" "inputs inputs" / minmax(0, 1fr) 19.5rem; }
 }

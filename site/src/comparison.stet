@@ -10,6 +10,7 @@ import ./pinch { pinch }
 import ./shortlist { Shortlist }
 import ./sizing { conductance }
 import ./summary { Summary }
+import ./typing
 import ./verdict { is_accepted }
 import ./wording
 import ./workbench
@@ -65,20 +66,27 @@ pub view Comparison(design: Design) {
   live rows = List.filled_by(@kept.value.designs.size, i => row_for(i + 1, @kept.value.designs[i]))
   live table = data_table.table(@rows, row => "{row.number}", columns, is_paged: false)
 
+  // The button's text is changed in place, since a tap is lost if its entry replaces what was
+  // touched.
+  live keep_label: Str = if not is_accepted(design) {
+    "A rejected design can't be kept"
+  } else if @kept.value.designs.has(design) {
+    "This design is kept"
+  } else {
+    "Keep this design"
+  }
+
   <section class="chapter">
     <header>
       <hgroup>
         <h2>"Compare designs"</h2>
         <p>"A narrower pinch saves salt, but it takes larger exchangers."</p>
       </hgroup>
-      <button disabled={not @kept.value.can_add(design)} on.click={keep(workbench.design)}>
-        if not is_accepted(design) {
-          "A rejected design can't be kept"
-        } else if @kept.value.designs.has(design) {
-          "This design is kept"
-        } else {
-          "Keep this design"
-        }
+      <button
+        disabled={typing.may_disable and not @kept.value.can_add(design)}
+        on.click={keep(workbench.design)}
+      >
+        {@keep_label}
       </button>
     </header>
     <div class="panel" tabindex="-1">
@@ -110,7 +118,7 @@ view Actions(row: Row) {
   <button
     class="small"
     aria-label="Open design {row.number}"
-    disabled={row.design == workbench.design}
+    disabled={typing.may_disable and row.design == workbench.design}
     on.click={
       workbench.open(row.design)
       Window.scroll_into_view("handles")

@@ -8,10 +8,7 @@
 .group { display: grid; gap: 0.3rem; align-content: start; }
 h2 { padding-bottom: 0.15rem; border-bottom: 1px solid var(--rule); color: var(--tone); font-size: 1.1rem; }
 
-.switch { position: relative; display: flex; align-items: center; gap: 0.5rem; width: fit-content; color: inherit; font: inherit; }
-
-/* Like a held button in style.css, it still gets its click if ending an entry moves it. */
-.switch:active::before { content: ""; position: absolute; inset: -16rem 0; z-index: 10; }
+.switch { display: flex; align-items: center; gap: 0.5rem; width: fit-content; color: inherit; font: inherit; }
 
 .field {
   display: grid;

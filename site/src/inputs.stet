@@ -104,8 +104,7 @@ view Field(quantity: Quantity) {
           typing.note(quantity, value)
         }
       }
-      on.change={typing.end_entry()}
-      on.blur={typing.end_entry()}
+      on.blur={typing.leave_field()}
       on.keydown={press(event)}
     />
     <span class="unit" id="unit-{quantity.name()}">{quantity.unit()}</span>

@@ -4,6 +4,7 @@ import ./design { Design }
 import ./night { Minute }
 import ./pipework { Pipework, picture_height }
 import ./scenery { Scenery }
+import ./typing
 import ./verdict { is_accepted }
 
 pub view Plant(design: Design) {
@@ -30,7 +31,7 @@ pub view Plant(design: Design) {
       </hgroup>
       <div class="clock">
         <button
-          disabled={not is_accepted(design) and not @is_playing}
+          disabled={typing.may_disable and not is_accepted(design) and not @is_playing}
           on.click={@is_playing = not @is_playing}
         >
           if @is_playing {

@@ -18,6 +18,14 @@ fn slide(tab: BrowserTab, box: BoundingBox, right: F64, down: F64) {
   tab.pointer_up()
 }
 
+// Unlike the tab's own click and tap, this works on a disabled button.
+fn push(tab: BrowserTab, box: BoundingBox, is_finger: Bool) {
+  if not is_finger { return slide(tab, box, 0.0, 0.0) }
+  page = tab.bounding_box(css(".page"))
+  tab.finger_down(css(".page"), box.x + box.width / 2.0 - page.x, box.y + box.height / 2.0 - page.y)
+  tab.finger_up()
+}
+
 test "sliding off doesn't confirm the capacities or tick Reheat, and a click after typing lands" {
   set_time_limit(120s)
   tab = open_doubted()
@@ -61,11 +69,7 @@ fn screen_after(press: Press, button: Str, is_entered_first: Bool) -> Text {
   if is_entered_first { tab.press("enter") }
   box = tab.bounding_box(css(button))
   match press {
-    :click => slide(tab, box, 0.0, 0.0)
-    :tap => {
-      tab.finger_down(css(".page"), box.x + box.width / 2.0, box.y + box.height / 2.0)
-      tab.finger_up()
-    }
+    :click | :tap => push(tab, box, press == :tap)
     :slide_up | :slide_down if is_entered_first => {}
     :slide_up => slide(tab, box, 0.0, -60.0)
     :slide_down => slide(tab, box, 0.0, 60.0)
@@ -86,4 +90,14 @@ test "a press that ends an entry does what it would after Enter, and nothing mor
   )
   press = Press.all[each(0..Press.all.size)]
   expect screen_after(press, button, false) == screen_after(press, button, true)
+}
+
+test "a button that's still disabled after the entry does nothing, and the entry is used" {
+  set_time_limit(120s)
+  is_finger = each(false, true)
+  tab = open_sized(1200, 3000, has_touch: is_finger)
+  enter(tab, "Salt minimum", "330")
+  tab.type("Salt minimum", "340")
+  push(tab, tab.bounding_box(css(".clock button")), is_finger)
+  expect tab.value("Salt minimum") == "340.0" and tab.is_disabled("Run the night")
 }

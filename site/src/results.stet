@@ -4,6 +4,7 @@ import ./caution { cautions }
 import ./design { Design }
 import ./heat { duty }
 import ./pinch { pinch, pinch_corner }
+import ./typing
 import ./verdict { is_accepted }
 import ./wording
 import ./workbench
@@ -31,7 +32,7 @@ pub view Results(design: Design) {
     <p>{wording.advice(design)}</p>
     <button
       class="primary"
-      disabled={workbench.least_flow is none or workbench.least_flow == design}
+      disabled={typing.may_disable and (workbench.least_flow is none or workbench.least_flow == design)}
       on.click={workbench.use_least_flow()}
     >
       "Use the least flow"

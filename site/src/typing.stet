@@ -1,4 +1,5 @@
 // The text in the fields that the design hasn't taken, and how it's entered or taken back.
+import page
 import widgets/toasts
 import ./design { Capacity, Design }
 import ./entry
@@ -69,6 +70,22 @@ pub fn give_up(quantity: Quantity) {
   take_back(quantity)
   _ = @mistakes.swap_remove(quantity)
 }
+
+// An entry can raise a caution or be refused, which moves the buttons below the toolbar. So one that's
+// ended by pressing such a button waits until that's let go, which is just before its click.
+pub action leave_field() {
+  skip if running
+
+  if @pending is not none and page.exists("main :is(button, .switch):active") {
+    await Window.wait_for(["pointerup", "mouseup", "pointercancel", "contextmenu", "blur"])
+  }
+
+  end_entry()
+}
+
+// Those buttons aren't disabled during that wait. The entry may give one a use, and a disabled one
+// doesn't report the end of a tap.
+pub live may_disable = not leave_field.running
 
 pub fn end_entry() {
   Typing { quantity, text, .. } = @pending.take() else return
