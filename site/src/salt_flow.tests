@@ -128,6 +128,26 @@ test "the field shows the design's flow, even if the entry didn't move Salt out"
   expect flow_and_outlet(tab) == ["699.8", "300.7"]
 }
 
+fn notices(tab: BrowserTab) -> List<Text> { tab.texts(css(".toast")) }
+
+fn rounding_notice(used: Str, entered: Str) -> Text {
+  "Using {used} kg/s for your {entered}, since Salt out is rounded down to a tenth."
+}
+
+test "a notice says when the flow in use isn't the one that was entered" {
+  tab = open_tab("/")
+  enter(tab, "Salt flow", "754.9")
+  expect notices(tab).is_empty()
+  enter(tab, "Salt flow", "755")
+  first = rounding_notice("754.9", "755.0")
+  expect notices(tab) == [first] and tab.is_disabled("Undo")
+  enter(tab, "Salt flow", "700")
+  both = [rounding_notice("699.8", "700.0"), first]
+  expect tab.value("Salt out") == "300.7" and notices(tab).sorted() == both
+  enter(tab, "Salt flow", "710")
+  expect tab.value("Salt out") == "304.5" and notices(tab).sorted() == both
+}
+
 test "a flow neither raises nor settles a caution" {
   (design, count) = each((tower, 0), (Design { ..tower, steam_capacity_for: 300 }, 1))
   tab = open_on(design)
