@@ -1,8 +1,9 @@
 // The salt's flow, as it's entered on the page.
 import json
-import test_tabs { BrowserTab, css, open_tab, role }
-import ./design { Design }
-import ./examples { tower }
+import random
+import test_tabs { BrowserTab, css, open_tab, role, wait }
+import ./design { Design, Tenths }
+import ./examples { Example, tower }
 import ./steps {
   cautions_shown, copy_query, enter, figures, open_on, open_plain, open_reheated_tower, pull,
   verdict,
@@ -148,6 +149,25 @@ test "a notice says when the flow in use isn't the one that was entered" {
   expect tab.value("Salt out") == "304.5" and notices(tab).sorted() == both
 }
 
+test "however a flow is entered, the field then shows it, or a notice gives both flows" {
+  set_time_limit(120s)
+  seed = each(0..Example.all.size)
+  tab = open_on(Example.all[seed].design)
+  start = Tenths.read(tab.value("Salt flow")) else panic("not a number")
+  var rng = random.new(seed), outcomes = Set<Bool>()
+  for _ in 0..20 {
+    flow = Tenths.units(start.units * (800 + rng.below(400)) / 1000)
+    tab.type("Salt flow", ["{flow}", " 0{flow}".replace(".", ",")][rng.below(2)])
+    if rng.below(2) == 0 { tab.press("enter") } else { tab.click(css("h1")) }
+    shown = tab.value("Salt flow")
+    expect notices(tab) == if shown == "{flow}" { [] } else { [rounding_notice(shown, "{flow}")] }
+    _ = outcomes.add(shown == "{flow}")
+    wait(11s)
+  }
+
+  expect outcomes.size == 2
+}
+
 test "a flow neither raises nor settles a caution" {
   (design, count) = each((tower, 0), (Design { ..tower, steam_capacity_for: 300 }, 1))
   tab = open_on(design)
@@ -163,4 +183,11 @@ test "in a frozen tab, a flow goes to the newest design, unless it's the flow on
   (typed, saved) = each(("355", Design { ..newest, salt_out: 304.5 }), ("754,9", newest))
   enter(tab, "Salt flow", typed)
   expect tab.stored(:local, "design") == json.encode(saved)
+}
+
+test "a frozen tab says why the flow on its screen isn't the one in use" {
+  tab = open_tab("/")
+  tab.store(:local, "design", json.encode(Design { ..tower, steam_flow: 60 }), is_heard: false)
+  enter(tab, "Salt flow", "754.9")
+  expect notices(tab) == ["Using 377.5 kg/s for your 754.9, since another tab changed the design."]
 }
