@@ -1,5 +1,5 @@
 // Reads what someone has typed in a field. An entry is taken exactly as it's written, or refused.
-import ./design { Design, Thousandths }
+import ./design { Design, Tenths, Thousandths }
 import ./heat { shown_flow }
 import ./pumping { BadFlow, can_pump, leaves_at, with_flow }
 import ./setting { Setting }
@@ -55,6 +55,24 @@ pub fn enter_flow(design: Design, typed: Str) -> Design fails Refusal {
 
 pub fn is_shown_flow(design: Design, typed: Str) -> Bool {
   read_number(typed, 1) == shown_flow(design).units
+}
+
+// What to say once a typed flow has been taken. `before` is the design that was on the screen.
+pub fn flow_notice(before: Design, after: Design, typed: Str) -> Text? {
+  claim (result is not none)
+    == (read_number(typed, 1) is some(flow) and flow != shown_flow(after).units)
+
+  entered = Tenths.units(try read_number(typed, 1))
+  if entered == shown_flow(after) { return none }
+
+  // The flow on the screen moves nothing, so if that's gone, rounding isn't the reason.
+  reason = if entered == shown_flow(before) {
+    "another tab changed the design"
+  } else {
+    "Salt out is rounded down to a tenth"
+  }
+
+  "Using {shown_flow(after)} kg/s for your {entered}, since {reason}."
 }
 
 table bad_flow(fault: BadFlow) -> Str {

@@ -129,7 +129,10 @@ test "the field shows the design's flow, even if the entry didn't move Salt out"
   expect flow_and_outlet(tab) == ["699.8", "300.7"]
 }
 
-fn notices(tab: BrowserTab) -> List<Text> { tab.texts(css(".toast")) }
+// The × is a notice's button.
+fn notices(tab: BrowserTab) -> List<Text> {
+  tab.texts(css(".toast")).map(it => it.replace(" ×", ""))
+}
 
 fn rounding_notice(used: Str, entered: Str) -> Text {
   "Using {used} kg/s for your {entered}, since Salt out is rounded down to a tenth."
@@ -156,7 +159,13 @@ test "however a flow is entered, the field then shows it, or a notice gives both
   start = Tenths.read(tab.value("Salt flow")) else panic("not a number")
   var rng = random.new(seed), outcomes = Set<Bool>()
   for _ in 0..20 {
-    flow = Tenths.units(start.units * (800 + rng.below(400)) / 1000)
+    // Few flows can be used exactly, but the one at the start can.
+    flow = if rng.below(4) == 0 {
+      start
+    } else {
+      Tenths.units(start.units * (800 + rng.below(400)) / 1000)
+    }
+
     tab.type("Salt flow", ["{flow}", " 0{flow}".replace(".", ",")][rng.below(2)])
     if rng.below(2) == 0 { tab.press("enter") } else { tab.click(css("h1")) }
     shown = tab.value("Salt flow")

@@ -106,6 +106,9 @@ pub fn end_entry() {
   }
 
   _ = @mistakes.swap_remove(quantity)
+  if quantity == :salt_flow and entry.flow_notice(shown, workbench.design, text) is some(notice) {
+    toasts.show(notice)
+  }
 }
 
 // Once the design has changed, a reason may no longer be true. But the click that changed it may be
