@@ -33,6 +33,23 @@ Chromium.
   thing in which they differ, though there may be others. A design with a caution is marked, and so
   is one with reheat.
 
+## Typing, and taking it back
+
+What you type is used, or you're told that it wasn't, unless you take it back yourself. A capacity's
+caution is settled only by entering that capacity or confirming it, and never by anything that you take
+back or cancel.
+
+- Typing is entered when you press Enter, leave the field or start a drag.
+- Escape drops whatever a field holds that hasn't been taken, refused or not. Leaving the field then
+  enters nothing. Nor does it after you've added stray keys to a number and deleted them again.
+- Ctrl+Z takes back all of a field's typing, or if it has none, its refused entry. Redo doesn't bring
+  either back, and does nothing while there's typing. Otherwise Ctrl+Z and Ctrl+Shift+Z undo and redo the
+  design, as they do outside a field. The Undo in the browser's own menu never changes the design.
+- A drag goes on from where the entry left the design. The entry and the drag are a step of Undo each,
+  and Escape cancels only the drag.
+- A press that slides off a button or the Reheat box doesn't work it. A press that ends an entry still
+  lands, since nothing moves until it's let go.
+
 ## Salt flow
 
 The **Salt flow** field shows the design's flow. Entering another moves Salt out to where that much salt
@@ -43,11 +60,13 @@ would leave, and changes no other number and no caution.
   entered. The field and the figures then go by that Salt out, so the flow may be a little less than was
   entered, and the hours that much longer. On the power tower, 700 becomes 699.8. The less the salt
   cools, the larger that step.
+- If a flow is taken and the field then shows another, a notice gives both, and the reason.
 - A flow is refused as too little if it's zero or less, or the salt would leave below 0 °C, and as too
   much if the salt would cool by less than 0.1 K. Both go by the exact temperature. Any other is taken,
   even if the design is then rejected.
 - Entering the flow that's already shown changes nothing, and is never refused. In a frozen tab,
-  that's the flow on its screen. Any other is entered in the newest saved design.
+  that's the flow on its screen, and a notice says if another tab has changed it. Any other is entered in
+  the newest saved design.
 
 ## Reheat
 
@@ -115,6 +134,7 @@ can be a little more, and pumping that would empty the tank sooner than the page
 | Any other flow is refused as too little if it's zero or less or the salt would leave below 0 °C, and as too much if the salt would cool by less than 0.1 K. The rest are taken. | pumping.stet, entry.stet |
 | A new flow puts Salt out where that much salt would leave, rounded down to a tenth. It changes no other number and no caution. | pumping.stet, entry.stet |
 | The flow that's then shown is no more than you entered. If the design is accepted, pumping what you entered keeps the pinch and the salt at or above their minimums. | pumping.stet |
+| Once a flow is taken, there's a notice to give exactly when the design's flow, as it's shown, is a different one. Its words, and that the page shows it, are only tested. | entry.stet |
 | If you note the flow, move only Salt out, and enter that flow again, it's never refused as too little. If it's taken, the field shows that same flow. Salt out and the verdict may not be what they were. | pumping.stet |
 
 | Other changes to a design | In site/src |
@@ -144,8 +164,10 @@ The proofs stop at these, which are **only tested**:
 - That the figures without reheat are as they were. before_reheat.tests has the old page's totals for
   2,000 designs.
 - All that the page draws and says, including that it shows the proved figures and that each control
-  calls the proved rule. So no proof says that what you type or drag takes effect. REVIEWS.md has two
-  cases where it doesn't, when a drag follows typing with no Enter between them.
+  calls the proved rule. So no proof says that what you type or drag takes effect.
+- All of "Typing, and taking it back". typing_model.tests uses every field at random, beside a model of
+  what counts as an entry. Drags and presses after typing are tried in Chromium, with a mouse and with
+  emulated touch. The browser's own Undo menu has only been tried by hand.
 - How the page looks. For a color, such as a rejected design's gray, the tests see the class and
   not the style sheet. That rings and labels stay apart is measured in Chromium, down to 360 pixels wide.
   For the close-up's labels, the tests see that they have a background, and not the pixels.
@@ -195,7 +217,15 @@ one of them is rejected. A refused link gets a notice, and refused saved work do
 
 - Thousands of earlier designs are slow to open, if they share their end temperatures, since every pair
   is compared. That took about 2 s for 1,000 and 6 s for 3,000.
+- A typed flow rounds Salt out down, and the hours go by the design's flow and not by the one that you
+  typed. So they can promise a little too much.
+- Entering the flow that's shown changes nothing, even where a small rig's advice names that same flow.
+  With a Steam flow of 1 and a Salt out of 289, the power tower is rejected at 5.6 kg/s, and the advice is
+  5.6 kg/s. **Use the least flow** mends it.
 - A flow of 100,000 kg/s or more may not fit its field, and then ends in "…". The figures give it in full.
+- Saved work that can't be read gets no notice. The page opens on the power tower, or with that list empty.
+- Tonnes are shown with a comma, as in 18,000 t, and the fields refuse one there. Type 18000 or 18 000.
+- Typing that hasn't been entered isn't saved, so reloading or closing the tab may drop it.
 - A tab that's still running an older version of the page drops what it doesn't know, such as reheat or
   doubt, when it saves or opens a link. Reload old tabs after an update.
 
