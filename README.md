@@ -47,8 +47,8 @@ back or cancel.
   design, as they do outside a field. The Undo in the browser's own menu never changes the design.
 - A drag goes on from where the entry left the design. The entry and the drag are a step of Undo each,
   and Escape cancels only the drag.
-- A press that slides off a button or the Reheat box doesn't work it. A press that ends an entry still
-  lands, since nothing moves until it's let go.
+- Sliding off a button or the Reheat box cancels the press. If the press left a field, its typing is
+  entered all the same. A click that ends an entry lands, since the button doesn't move until it's let go.
 
 ## Salt flow
 
