@@ -32,7 +32,9 @@ pub view Results(design: Design) {
     <p>{wording.advice(design)}</p>
     <button
       class="primary"
-      disabled={typing.may_disable and (workbench.least_flow is none or workbench.least_flow == design)}
+      disabled={
+        typing.may_disable and (workbench.least_flow is none or workbench.least_flow == design)
+      }
       on.click={workbench.use_least_flow()}
     >
       "Use the least flow"

@@ -20,7 +20,12 @@ pub fn open_on(design: Design) -> BrowserTab {
 pub fn open_plain() -> BrowserTab { open_on(plain) }
 pub fn open_uneven() -> BrowserTab { open_on(uneven) }
 
-pub fn open_sized(width: Int, height: Int, has_touch: Bool = false, browser: Str = "tab") -> BrowserTab {
+pub fn open_sized(
+  width: Int,
+  height: Int,
+  has_touch: Bool = false,
+  browser: Str = "tab",
+) -> BrowserTab {
   tab = open_blank_tab(browser: browser)
   if has_touch { tab.add_touch_screen() }
   tab.visit("/")

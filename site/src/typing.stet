@@ -71,8 +71,8 @@ pub fn give_up(quantity: Quantity) {
   _ = @mistakes.swap_remove(quantity)
 }
 
-// An entry can raise a caution or be refused, which moves the buttons below the toolbar. So one that's
-// ended by pressing such a button waits until that's let go, which is just before its click.
+// An entry can raise a caution or be refused, which moves the buttons below the toolbar. So one
+// that's ended by pressing such a button waits until that's let go, which is just before its click.
 pub action leave_field() {
   skip if running
 
