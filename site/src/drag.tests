@@ -1,4 +1,4 @@
-import ./samples { plain, reheated }
+import ./samples { grips, plain, reheated }
 
 // On a graph that has a pixel for each degree.
 fn dragged(start: Design, grip: Grip, degrees: F64) -> Design {
@@ -33,15 +33,7 @@ test "the salt's line stops when an end reaches 0 or 900 °C" {
 }
 
 test "a drag of any length leaves every end on the graph" (start: Design, y: i16) {
-  grip = each(
-    Grip.salt_line,
-    :end(:salt_in),
-    :end(:salt_out),
-    :end(:water_in),
-    :end(:steam_out),
-    :end(:reheat_in),
-    :end(:reheat_out),
-  )
+  grip = grips[each(0..grips.size)]
   var drag = Drag { grip, pointer: 1, start, start_y: 0.0 }
   drag.move_to(F64(y), 400.0)
   moved = drag.design()

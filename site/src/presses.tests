@@ -1,29 +1,15 @@
 // A press counts if it's let go where it began, and not if it slides off.
 import test_tabs { BoundingBox, BrowserTab, css }
+import ./pointer { hold }
 import ./steps { cautions_shown, enter, open_doubted, open_sized }
 
 with test_tabs
 
-fn point_off_middle(tab: BrowserTab, box: BoundingBox, right: F64, down: F64) {
-  page = tab.bounding_box(css(".page"))
-  (x, y) = (box.x + box.width / 2.0 - page.x, box.y + box.height / 2.0 - page.y)
-  tab.point_at(css(".page"), x + right, y + down)
-}
-
 // Presses the mouse in the box's middle, and lets go this far from there.
 fn slide(tab: BrowserTab, box: BoundingBox, right: F64, down: F64) {
-  point_off_middle(tab, box, 0.0, 0.0)
-  tab.pointer_down()
-  point_off_middle(tab, box, right, down)
-  tab.pointer_up()
-}
-
-// Unlike the tab's own click and tap, this works on a disabled button.
-fn push(tab: BrowserTab, box: BoundingBox, is_finger: Bool) {
-  if not is_finger { return slide(tab, box, 0.0, 0.0) }
-  page = tab.bounding_box(css(".page"))
-  tab.finger_down(css(".page"), box.x + box.width / 2.0 - page.x, box.y + box.height / 2.0 - page.y)
-  tab.finger_up()
+  mouse = hold(tab, box)
+  mouse.move(right, down)
+  mouse.let_go()
 }
 
 test "sliding off doesn't confirm the capacities or tick Reheat, and a click after typing lands" {
@@ -69,7 +55,7 @@ fn screen_after(press: Press, button: Str, is_entered_first: Bool) -> Text {
   if is_entered_first { tab.press("enter") }
   box = tab.bounding_box(css(button))
   match press {
-    :click | :tap => push(tab, box, press == :tap)
+    :click | :tap => hold(tab, box, is_finger: press == :tap).let_go()
     :slide_up | :slide_down if is_entered_first => {}
     :slide_up => slide(tab, box, 0.0, -60.0)
     :slide_down => slide(tab, box, 0.0, 60.0)
@@ -98,6 +84,6 @@ test "a button that's still disabled after the entry does nothing, and the entry
   tab = open_sized(1200, 3000, has_touch: is_finger)
   enter(tab, "Salt minimum", "330")
   tab.type("Salt minimum", "340")
-  push(tab, tab.bounding_box(css(".clock button")), is_finger)
+  hold(tab, tab.bounding_box(css(".clock button")), is_finger: is_finger).let_go()
   expect tab.value("Salt minimum") == "340.0" and tab.is_disabled("Run the night")
 }

@@ -1,9 +1,10 @@
 import json
-import test_tabs { BrowserTab, css, open_blank_tab }
+import test_tabs { BrowserTab, css }
 import ./design { Reheat }
 import ./examples { reheated_tower, tower }
+import ./pointer { hold }
 import ./samples { plain, plain_reheat, reheated }
-import ./steps { open_on }
+import ./steps { open_on, open_sized }
 
 fn expect_apart(rings: [Ring]) {
   for i, ring in rings {
@@ -85,19 +86,13 @@ test "a finger can move each of several rings at one temperature, by itself or b
     with test_tabs {
   set_time_limit(120s)
   part = each("knob", "reading")
-  tab = open_blank_tab()
-  tab.add_touch_screen()
-  tab.visit("/")
-  tab.resize(360, 900)
+  tab = open_sized(360, 900, has_touch: true)
   for setting in [Setting.salt_in, :salt_out, :water_in, :steam_out, :reheat_in, :reheat_out] {
     tab.store(:local, "design", json.encode(all_level))
-    (graph, box) =
-      (tab.bounding_box(css(".chart")), tab.bounding_box(css(".{setting.name} .{part}")))
-    (x, y) = (box.x + box.width / 2.0 - graph.x, box.y + box.height / 2.0 - graph.y)
-    tab.finger_down(css(".chart"), x, y)
+    finger = hold(tab, tab.bounding_box(css(".{setting.name} .{part}")), is_finger: true)
     direction = if setting == :reheat_in { -1 } else { 1 }
-    tab.finger_move(css(".chart"), x, y - 48.0 * F64(direction))
-    tab.finger_up()
+    finger.rise(48.0 * F64(direction))
+    finger.let_go()
 
     before = setting.value_in(all_level) else panic("it has no such ring")
 

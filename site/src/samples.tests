@@ -1,4 +1,5 @@
 import ./design { Design, Reheat }
+import ./drag { Grip }
 
 // A design to work out by hand. A kilogram of water gains 400 + 1,200 + 400 = 2,000 kJ, which is
 // 200 MW in all. The salt is at 300, 350, 500 and 550 °C, and so 100, 50, 200 and 90 K hotter.
@@ -49,3 +50,14 @@ pub const uneven = Design {
   steam_flow: 106,
   minimum_pinch: 12.5,
 }
+
+// All that can be dragged on the graph.
+pub const grips: List<Grip> = [
+  :salt_line,
+  :end(:salt_in),
+  :end(:salt_out),
+  :end(:water_in),
+  :end(:steam_out),
+  :end(:reheat_in),
+  :end(:reheat_out),
+]

@@ -1,58 +1,22 @@
 // A drag that starts while a field has typing in it.
 import json
-import test_tabs { BrowserTab, css, role }
+import test_tabs { role }
 import ./axis { Axis }
 import ./design { Design }
 import ./drag { Drag, Grip }
 import ./entry
 import ./examples { reheated_tower }
+import ./pointer { hold_grip }
+import ./samples { grips }
 import ./setting { Setting }
 import ./steps { figures, open_sized, verdict }
 
 with test_tabs
 
-// A finger or the mouse, and where it was put down on the page.
-data Pointer { tab: BrowserTab, is_finger: Bool, x: F64, y: F64 }
-
-fn hold(tab: BrowserTab, grip: Grip, is_finger: Bool) -> Pointer {
-  page = tab.bounding_box(css(".page"))
-  box = tab.bounding_box(match grip {
-    :end(setting) => css(".{setting.name} .knob")
-    :salt_line => css("#handles polyline")
-  })
-
-  (x, y) = (box.x + box.width / 2.0 - page.x, box.y + box.height / 2.0 - page.y)
-  if is_finger {
-    tab.finger_down(css(".page"), x, y)
-  } else {
-    tab.point_at(css(".page"), x, y)
-    tab.pointer_down()
-  }
-
-  Pointer { tab, is_finger, x, y }
-}
-
-fn Pointer.rise(self, pixels: F64) {
-  if @is_finger {
-    @tab.finger_move(css(".page"), @x, @y - pixels)
-  } else {
-    @tab.point_at(css(".page"), @x, @y - pixels)
-  }
-}
-
-// `span` is how many degrees the graph's axis covers.
-fn Pointer.rise_degrees(self, degrees: F64, span: F64) {
-  @rise(degrees / span * @tab.bounding_box(css("#handles")).height)
-}
-
-fn Pointer.let_go(self) {
-  if @is_finger { @tab.finger_up() } else { @tab.pointer_up() }
-}
-
 test "what's typed is entered before a finger drags, and each is a step of Undo" {
   tab = open_sized(1400, 1000, has_touch: true)
   tab.type("Salt flow", "630")
-  steam = hold(tab, :end(:steam_out), true)
+  steam = hold_grip(tab, :end(:steam_out), is_finger: true)
   steam.rise_degrees(-20.0, 425.0)
   steam.let_go()
   expect tab.value("Steam out") == "500.0" and tab.value("Salt out") == "271.4"
@@ -64,7 +28,7 @@ test "what's typed is entered before a finger drags, and each is a step of Undo"
   expect tab.value("Salt out") == "320.0" and tab.is_disabled("Undo")
 
   tab.type("Salt out", "280")
-  line = hold(tab, :salt_line, true)
+  line = hold_grip(tab, :salt_line, is_finger: true)
   line.rise_degrees(-20.0, 425.0)
   line.let_go()
   expect tab.value("Salt in") == "545.0" and tab.value("Salt out") == "260.0"
@@ -74,7 +38,7 @@ test "a ring follows the mouse after typing, and Escape cancels only the drag" {
   is_canceled = each(false, true)
   tab = open_sized(1400, 1000)
   tab.type("Hot tank holds", "20000")
-  ring = hold(tab, :end(:salt_out), false)
+  ring = hold_grip(tab, :end(:salt_out))
   ring.rise(40.0)
   expect tab.value("Salt out") == "353.0"
   if is_canceled { tab.press("escape") }
@@ -88,7 +52,7 @@ test "an entry that a drag ends may be refused, and canceling the drag doesn't h
   (is_finger, key) = (each(false, true), each("escape", "ctrl+z"))
   tab = open_sized(1400, 1000, has_touch: is_finger)
   tab.type("Salt minimum", "350.25")
-  canceled = hold(tab, :end(:salt_out), is_finger)
+  canceled = hold_grip(tab, :end(:salt_out), is_finger: is_finger)
   tab.press(key)
   canceled.rise(40.0)
   canceled.let_go()
@@ -96,19 +60,9 @@ test "an entry that a drag ends may be refused, and canceling the drag doesn't h
     and tab.texts(role(:alert))
       == ["Enter a number, to at most one decimal place. Still using 270.0."]
 
-  hold(tab, :end(:salt_out), is_finger).rise(40.0)
+  hold_grip(tab, :end(:salt_out), is_finger: is_finger).rise(40.0)
   expect tab.is_visible("Your entry for Salt minimum, “350.25”, was refused and hasn't been used.")
 }
-
-const grips: List<Grip> = [
-  :salt_line,
-  :end(:salt_in),
-  :end(:salt_out),
-  :end(:water_in),
-  :end(:steam_out),
-  :end(:reheat_in),
-  :end(:reheat_out),
-]
 
 data Entry { label: Text, typed: Text, gives: Design }
 
@@ -135,7 +89,7 @@ test "whatever is typed and then grabbed, the drag goes on from the entry, as a 
   tab.store(:local, "design", json.encode(reheated_tower))
   for it in entries_before(grip) {
     tab.type(it.label, it.typed)
-    pointer = hold(tab, grip, is_finger)
+    pointer = hold_grip(tab, grip, is_finger: is_finger)
     span = Axis.around(it.gives).span()
     pointer.rise_degrees(-20.0, span)
     pointer.let_go()
