@@ -1,5 +1,5 @@
 import test_tabs { BrowserTab, css, in_row, open_tab, wait }
-import ./steps { enter, open_plain, open_uneven }
+import ./steps { enter, kept_flows, open_plain, open_uneven }
 
 with test_tabs
 
@@ -10,8 +10,6 @@ fn open_with_two_kept() -> BrowserTab {
   tab.click("Keep this design")
   tab
 }
-
-fn flows(tab: BrowserTab) -> List<Text> { tab.texts(css("tbody tr > :nth-child(4)")) }
 
 test "two designs are compared, and the first is opened again after a reload" {
   tab = open_with_two_kept()
@@ -34,7 +32,7 @@ test "a rejected design can't be kept, even by editing what's saved" {
   text = tab.stored(:local, "shortlist") else panic("nothing was saved")
   tab.store(:local, "shortlist", text.replace("250.0", "100.0"))
   tab.reload()
-  expect flows(tab).is_empty() and tab.is_visible("Compare designs")
+  expect kept_flows(tab).is_empty() and tab.is_visible("Compare designs")
 }
 
 test "a double click removes just one design, which can be put back" {
@@ -43,13 +41,13 @@ test "a double click removes just one design, which can be put back" {
   // In a shorter window the page would scroll, and the second click would miss.
   tab.resize(1280, 2200)
   tab.double_click("Remove design 1")
-  expect flows(tab) == ["416.7"]
+  expect kept_flows(tab) == ["416.7"]
   tab.click("Put it back")
-  expect flows(tab) == ["416.7", "500.0"]
+  expect kept_flows(tab) == ["416.7", "500.0"]
   tab.click("Remove design 1")
   wait(1s)
   tab.click("Remove design 1")
-  expect flows(tab).is_empty()
+  expect kept_flows(tab).is_empty()
 }
 
 test "two tabs share one list" {
@@ -58,7 +56,7 @@ test "two tabs share one list" {
   enter(second, "Salt out", "350")
   first.click("Remove design 1")
   second.click("Keep this design")
-  expect flows(first) == ["416.7", "625.0"] and flows(second) == flows(first)
+  expect kept_flows(first) == ["416.7", "625.0"] and kept_flows(second) == kept_flows(first)
 }
 
 test "a kept design's hours and pinch are rounded down, as they are in the results" {
@@ -77,9 +75,9 @@ test "flows sort as numbers, and a sorted row's buttons still act on its own des
   enter(tab, "Salt out", "450")
   tab.click("Keep this design")
   tab.click("Salt flow (kg/s)")
-  expect flows(tab) == ["416.7", "500.0", "1250.0"]
+  expect kept_flows(tab) == ["416.7", "500.0", "1250.0"]
   tab.click(in_row("416.7", "Open design 2"))
   expect tab.value("Salt out") == "250.0"
   tab.click(in_row("500.0", "Remove design 1"))
-  expect flows(tab) == ["416.7", "1250.0"]
+  expect kept_flows(tab) == ["416.7", "1250.0"]
 }

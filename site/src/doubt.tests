@@ -4,7 +4,9 @@ import random
 import test_tabs { BrowserTab, css, open_blank_tab, open_tab }
 import ./design { Design }
 import ./examples { tower }
-import ./steps { cautions_shown, copy_query, enter, figures, marked_fields, open_example }
+import ./steps {
+  cautions_shown, copy_query, enter, figures, marked_fields, open_example, stored_list,
+}
 
 with test_tabs
 
@@ -135,7 +137,7 @@ test "work that was saved before there was doubt opens with none" {
     + `"minimum_pinch":15.0}`
   tab = open_tab("/")
   slot = each("design", "shortlist", "earlier")
-  tab.store(:local, slot, if slot == "design" { saved } else { "\{\"designs\":[{saved}]}" })
+  tab.store(:local, slot, if slot == "design" { saved } else { stored_list([saved]) })
   tab.reload()
   if slot == "shortlist" { tab.click("Open design 1") }
   if slot == "earlier" {

@@ -4,7 +4,7 @@ import test_tabs { BrowserTab, css, open_blank_tab, open_tab, role }
 import ./examples { reheated_tower, tower }
 import ./steps {
   cautions_shown, copy_query, earlier_entries, enter, figures, open_example, open_reheated_tower,
-  verdict,
+  pinch_shown, stored_list, verdict,
 }
 
 with test_tabs
@@ -13,8 +13,6 @@ fn numbers(tab: BrowserTab) -> List<Text> {
   ["Reheat in", "Reheat out", "Reheated part", "Reheat heat capacity"].map(it => tab.value(it))
 }
 
-fn pinch(tab: BrowserTab) -> Text { "{figures(tab)[2]} {tab.texts(css(".figures .note"))[2]}" }
-
 test "ticking Reheat adds its fields, unticking forgets them, and each is a step of Undo" {
   tab = open_tab("/")
   expect not tab.is_checked("Reheat") and not tab.is_visible("Reheat in")
@@ -22,7 +20,7 @@ test "ticking Reheat adds its fields, unticking forgets them, and each is a step
   expect numbers(tab) == ["324.7", "520.0", "90", "2.250"] and tab.is_visible("Design accepted")
   expect tab.texts(css(".field .unit"))[14..] == ["°C", "°C", "%", "kJ/kg·K"]
   expect figures(tab) == ["882.3 kg/s", "5.6 h", "33.7 K", "328.6 MW"]
-  expect pinch(tab) == "33.7 K where boiling starts"
+  expect pinch_shown(tab) == "33.7 K where boiling starts"
 
   tab.type("Reheat in", "330")
   tab.click("Reheat")
@@ -56,7 +54,7 @@ test "the least flow without reheat isn't enough with it" {
   tab.click("Use the least flow")
   expect tab.value("Salt out") == "297.6" and figures(tab)[..2] == ["805.3 kg/s", "6.2 h"]
   enter(tab, "Salt out", "289.2")
-  expect tab.is_visible("Design rejected") and pinch(tab) == "7.9 K where boiling starts"
+  expect tab.is_visible("Design rejected") and pinch_shown(tab) == "7.9 K where boiling starts"
   expect tab.is_disabled("Run the night")
 }
 
@@ -64,20 +62,20 @@ test "the reheater's inlet can be the pinch, and set the least flow" {
   tab = open_reheated_tower()
   enter(tab, "Reheat in", "460")
   expect tab.is_visible("Design accepted") and figures(tab)[0] == "794.1 kg/s"
-  expect pinch(tab) == "21.4 K at the reheater's inlet"
+  expect pinch_shown(tab) == "21.4 K at the reheater's inlet"
   tab.click("Use the least flow")
   expect tab.value("Salt out") == "301.1" and figures(tab)[..2] == ["737.2 kg/s", "6.7 h"]
-  expect pinch(tab) == "15.0 K at the reheater's inlet"
+  expect pinch_shown(tab) == "15.0 K at the reheater's inlet"
 }
 
 test "the reheater's outlet can be the pinch, and then no flow is enough" {
   tab = open_reheated_tower()
   enter(tab, "Reheat out", "550")
   expect tab.is_visible("Design accepted") and figures(tab)[0] == "898.5 kg/s"
-  expect pinch(tab) == "15.0 K at the reheater's outlet"
+  expect pinch_shown(tab) == "15.0 K at the reheater's outlet"
   enter(tab, "Reheat out", "550.1")
   expect verdict(tab) == ["Design rejected", "The pinch is 0.1 K too narrow."]
-  expect pinch(tab) == "14.9 K at the reheater's outlet"
+  expect pinch_shown(tab) == "14.9 K at the reheater's outlet"
   expect tab.is_visible("No flow is enough. The salt must arrive at 565.1 °C or more.")
   enter(tab, "Reheat out", "329.9")
   expect tab.texts(role(:alert))
@@ -87,7 +85,7 @@ test "the reheater's outlet can be the pinch, and then no flow is enough" {
 test "the reheater can work beside an idle superheater" {
   tab = open_reheated_tower()
   enter(tab, "Steam out", "324.7")
-  expect tab.is_visible("Design accepted") and pinch(tab) == "45.0 K at the reheater's outlet"
+  expect tab.is_visible("Design accepted") and pinch_shown(tab) == "45.0 K at the reheater's outlet"
   expect figures(tab)[0] == "647.3 kg/s" and figures(tab)[3] == "241.0 MW"
 }
 
@@ -110,7 +108,7 @@ test "work that was saved before there was reheat opens without it" {
     + `"minimum_pinch":15.0,"water_capacity_for":311.0,"steam_capacity_for":null}`
   tab = open_reheated_tower()
   tab.store(:local, "design", saved)
-  for slot in ["shortlist", "earlier"] { tab.store(:local, slot, "\{\"designs\":[{saved}]}") }
+  for slot in ["shortlist", "earlier"] { tab.store(:local, slot, stored_list([saved])) }
   tab.reload()
   expect not tab.is_checked("Reheat") and figures(tab)[0] == "787.0 kg/s"
   ends = "Salt 565.0 → 330.0, water 245.0 → 520.0 °C"

@@ -1,5 +1,5 @@
 import test_tabs { css, open_tab }
-import ./steps { enter, figures, open_plain, open_uneven, verdict }
+import ./steps { enter, figures, kept_flows, open_plain, open_uneven, verdict }
 
 with test_tabs
 
@@ -120,5 +120,5 @@ test "the least flow that's shown is enough to keep the pinch" {
   expect tab.has_text(css(".advice p"), "The pinch allows as little as 8.4 kg/s,")
   tab.click("Use the least flow")
   tab.click("Keep this design")
-  expect figures(tab)[0] == "8.4 kg/s" and tab.texts(css("tbody tr > :nth-child(4)")) == ["8.4"]
+  expect figures(tab)[0] == "8.4 kg/s" and kept_flows(tab) == ["8.4"]
 }

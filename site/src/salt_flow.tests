@@ -5,8 +5,8 @@ import test_tabs { BrowserTab, css, open_tab, role, wait }
 import ./design { Design, Tenths }
 import ./examples { Example, tower }
 import ./steps {
-  cautions_shown, copy_query, enter, figures, open_on, open_plain, open_reheated_tower, pull,
-  verdict,
+  cautions_shown, copy_query, enter, figures, open_on, open_plain, open_reheated_tower, pinch_shown,
+  pull, verdict,
 }
 
 with test_tabs
@@ -15,15 +15,14 @@ fn flow_and_outlet(tab: BrowserTab) -> List<Text> {
   [tab.value("Salt flow"), tab.value("Salt out")]
 }
 
-fn pinch(tab: BrowserTab) -> Text { "{figures(tab)[2]} {tab.texts(css(".figures .note"))[2]}" }
-
 test "a flow moves Salt out, everything follows, and one Undo takes it back" {
   tab = open_tab("/")
   expect tab.value("Salt flow") == "754.9"
   enter(tab, "Salt flow", "710")
   expect flow_and_outlet(tab) == ["710.0", "304.5"] and verdict(tab)[0] == "Design accepted"
   expect figures(tab) == ["710.0 kg/s", "7.0 h", "27.5 K", "281.1 MW"]
-  expect pinch(tab) == "27.5 K where boiling starts" and tab.has_text("Salt out handle", "304.5 °C")
+  expect pinch_shown(tab) == "27.5 K where boiling starts"
+    and tab.has_text("Salt out handle", "304.5 °C")
   expect tab.is_visible("From sunset at 19:00, the hot tank keeps the town lit until 02:02.")
   expect tab.is_visible("710.0 kg/s × (1.520 × 260.5) kJ/kg")
   tab.click("Undo")
@@ -34,7 +33,7 @@ test "a flow outlasts a reload, and travels in a link" {
   tab = open_tab("/")
   enter(tab, "Salt flow", "1 125")
   expect tab.value("Salt out") == "400.6" and verdict(tab)[0] == "Design accepted"
-  expect figures(tab)[1] == "4.4 h" and pinch(tab) == "45.0 K at the hot end"
+  expect figures(tab)[1] == "4.4 h" and pinch_shown(tab) == "45.0 K at the hot end"
   tab.reload()
   other = open_tab("/?{copy_query(tab)}", browser: "other")
   for it in [tab, other] { expect flow_and_outlet(it) == ["1125.0", "400.6"] }

@@ -43,11 +43,21 @@ pub fn open_doubted() -> BrowserTab {
 
 pub fn figures(tab: BrowserTab) -> List<Text> { tab.texts(css(".figures .value")) }
 
+// The pinch and where it is, as in "40.2 K where boiling starts".
+pub fn pinch_shown(tab: BrowserTab) -> Text {
+  "{figures(tab)[2]} {tab.texts(css(".figures .note"))[2]}"
+}
+
 pub fn verdict(tab: BrowserTab) -> List<Text> { tab.texts(css(".verdict h2, .verdict p")) }
 
 pub fn cautions_shown(tab: BrowserTab) -> List<Text> { tab.texts(css(".results .caution p")) }
 
 pub fn marked_fields(tab: BrowserTab) -> List<Text> { tab.texts(css(".doubted > :first-child")) }
+
+pub fn kept_flows(tab: BrowserTab) -> List<Text> { tab.texts(css("tbody tr > :nth-child(4)")) }
+
+// The kept or the earlier designs as they're stored, given each design's JSON.
+pub fn stored_list(designs: [Text]) -> Text { "\{\"designs\":[{designs.join(",")}]}" }
 
 pub fn open_example(tab: BrowserTab, example: Example) {
   tab.click("Examples")

@@ -3,14 +3,16 @@ import test_tabs { BrowserTab, css, open_tab }
 import ./design { Capacity, Design }
 import ./samples { plain, reheated }
 import ./setting { Setting }
-import ./steps { earlier_entries, enter, figures, open_example, open_reheated_tower }
+import ./steps {
+  earlier_entries, enter, figures, kept_flows, open_example, open_reheated_tower, stored_list,
+}
 
 with test_tabs
 
 fn open_with_lists(designs: List<Design>) -> BrowserTab {
   tab = open_tab("/")
   for slot in ["shortlist", "earlier"] {
-    tab.store(:local, slot, "\{\"designs\":{json.encode(designs)}}")
+    tab.store(:local, slot, stored_list(designs.map(it => json.encode(it))))
   }
 
   tab
@@ -21,7 +23,7 @@ test "kept designs that differ only in their minimum pinch show it" {
   tab.click("Keep this design")
   enter(tab, "Minimum pinch", "10")
   tab.click("Keep this design")
-  expect tab.texts(css("tbody tr > :nth-child(4)")) == ["754.9", "754.9"]
+  expect kept_flows(tab) == ["754.9", "754.9"]
   expect tab.texts(css("tbody tr > :first-child")) == [
     "1. Salt 565.0 → 320.0, water 245.0 → 520.0 °C Minimum pinch 15.0 K",
     "2. Salt 565.0 → 320.0, water 245.0 → 520.0 °C Minimum pinch 10.0 K",
@@ -74,7 +76,7 @@ test "kept designs show the part that's reheated, and open with it" {
   enter(tab, "Reheated part", "80")
   for target in ["Keep this design", "Reheat", "Keep this design"] { tab.click(target) }
   tab.reload()
-  expect tab.texts(css("tbody tr > :nth-child(4)")) == ["878.9", "865.1", "754.9"]
+  expect kept_flows(tab) == ["878.9", "865.1", "754.9"]
   expect tab.texts(css("tbody .summary")) == [
     "1. Salt 565.0 → 320.0, water 245.0 → 520.0 °C With reheat Reheated part 90%",
     "2. Salt 565.0 → 320.0, water 245.0 → 520.0 °C With reheat Reheated part 80%",

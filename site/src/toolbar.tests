@@ -1,7 +1,7 @@
 import json
 import test_tabs { BrowserTab, open_tab, role, wait }
 import ./samples { plain }
-import ./steps { earlier_entries, enter, figures, open_example, open_plain }
+import ./steps { earlier_entries, enter, figures, open_example, open_plain, stored_list }
 
 with test_tabs
 
@@ -66,7 +66,7 @@ test "putting them back doesn't lose a design that was replaced since" {
 test "a frozen tab puts back all that it cleared, even what it hadn't heard of" {
   tab = open_tab("/")
   leave_behind(tab, "280")
-  newer = "\{\"designs\":[{json.encode(plain)}]}"
+  newer = stored_list([json.encode(plain)])
   tab.store(:local, "earlier", newer, is_heard: false)
   clear(tab)
   tab.click("Put them back")
