@@ -1,22 +1,15 @@
 // A heat capacity that belongs to another boiling point, as the page shows it.
 import json
 import random
-import test_tabs { BrowserTab, css, open_blank_tab, open_tab }
+import test_tabs { BrowserTab, css, open_tab }
 import ./design { Design }
 import ./examples { tower }
 import ./steps {
-  cautions_shown, copy_query, enter, figures, marked_fields, open_example, stored_list,
+  both_doubts, cautions_shown, copy_query, doubt, enter, figures, marked_fields, open_example,
+  stored_list,
 }
 
 with test_tabs
-
-fn doubt(capacity: Str, boiling_point: Str) -> Text {
-  "{capacity} heat capacity belongs to a boiling point of {boiling_point} °C."
-}
-
-fn both(boiling_point: Str) -> List<Text> {
-  [doubt("Water", boiling_point), doubt("Steam", boiling_point)]
-}
 
 test "a new pressure puts both capacities in doubt, and the design is still accepted" {
   tab = open_tab("/")
@@ -24,10 +17,10 @@ test "a new pressure puts both capacities in doubt, and the design is still acce
   tab.click("Use the least flow")
   expect tab.is_visible("Design accepted") and tab.value("Salt out") == "291.1"
   expect figures(tab) == ["610.6 kg/s", "8.1 h", "15.0 K", "254.2 MW"]
-  expect cautions_shown(tab) == both("324.7")
+  expect cautions_shown(tab) == both_doubts("324.7")
   tab.reload()
   for other in [tab, open_tab("/"), open_tab("/?{copy_query(tab)}", browser: "friend")] {
-    expect cautions_shown(other) == both("324.7") and figures(other)[0] == "610.6 kg/s"
+    expect cautions_shown(other) == both_doubts("324.7") and figures(other)[0] == "610.6 kg/s"
   }
 }
 
@@ -54,7 +47,7 @@ test "typing the same capacity again settles it, and passing through its field d
   tab.press_in("Water heat capacity", key)
   tab.type("Water heat capacity", "5.390")
   for it in ["escape", key] { tab.press(it) }
-  expect cautions_shown(tab) == both("324.7")
+  expect cautions_shown(tab) == both_doubts("324.7")
   tab.type("Water heat capacity", "5.390")
   tab.press(key)
   expect cautions_shown(tab) == [doubt("Steam", "324.7")]
@@ -65,19 +58,19 @@ test "a capacity that was retyped before the pressure changed isn't settled by p
   enter(tab, "Water heat capacity", "5.390")
   tab.type("Pressure", "160 bar")
   tab.press_in("Water heat capacity", "tab")
-  expect cautions_shown(tab) == both("324.7")
+  expect cautions_shown(tab) == both_doubts("324.7")
 }
 
 test "confirming is one step of Undo, and going back to the old pressure needs none" {
   tab = open_tab("/")
   tab.type("Pressure", "60 bar")
   doubted = figures(tab)
-  expect cautions_shown(tab) == both("324.7") and doubted[0] == "849.2 kg/s"
+  expect cautions_shown(tab) == both_doubts("324.7") and doubted[0] == "849.2 kg/s"
   for target in ["They're still right", "Redo"] {
     tab.click(target)
     expect cautions_shown(tab).is_empty() and figures(tab) == doubted
     tab.click("Undo")
-    expect cautions_shown(tab) == both("324.7") and figures(tab) == doubted
+    expect cautions_shown(tab) == both_doubts("324.7") and figures(tab) == doubted
   }
 
   tab.type("Pressure", "120 bar")
@@ -90,7 +83,7 @@ test "confirmed capacities belong to the new boiling point" {
   tab.type("Pressure", "60 bar")
   tab.click("They're still right")
   tab.type("Pressure", "120 bar")
-  expect cautions_shown(tab) == both("275.6") and figures(tab)[0] == "754.9 kg/s"
+  expect cautions_shown(tab) == both_doubts("275.6") and figures(tab)[0] == "754.9 kg/s"
   open_example(tab, :power_tower)
   expect cautions_shown(tab).is_empty()
 }
@@ -102,32 +95,7 @@ test "a design that's in doubt can be kept, and run through the night" {
 
   // 18,000 t at 682.5 kg/s lasts 7 hours and 19 minutes.
   expect tab.is_visible("From sunset at 19:00, the hot tank keeps the town lit until 02:19.")
-  expect tab.is_visible("This design is kept") and cautions_shown(tab) == both("324.7")
-}
-
-fn push(tab: BrowserTab, has_touch: Bool, button: Str) {
-  if has_touch { tab.tap(button) } else { tab.click(button) }
-}
-
-test "a click isn't lost when it ends an entry, and a caution moves its button" {
-  set_time_limit(120s)
-  has_touch = each(false, true)
-  tab = open_blank_tab()
-  if has_touch { tab.add_touch_screen() }
-  tab.visit("/")
-  tab.resize(each(1400, 390), 4000)
-  tab.type("Boiling point", "330")
-  push(tab, has_touch, "Use the least flow")
-  expect tab.is_disabled("Use the least flow") and cautions_shown(tab) == both("324.7")
-  tab.type("Water heat capacity", "5.5")
-  push(tab, has_touch, "They're still right")
-  expect cautions_shown(tab).is_empty()
-  tab.type("Boiling point", "320")
-  push(tab, has_touch, "Keep this design")
-  expect tab.is_visible("This design is kept")
-  tab.type("Boiling point", "330")
-  push(tab, has_touch, "Run the night")
-  expect tab.is_visible("Pause")
+  expect tab.is_visible("This design is kept") and cautions_shown(tab) == both_doubts("324.7")
 }
 
 test "work that was saved before there was doubt opens with none" {
@@ -147,7 +115,7 @@ test "work that was saved before there was doubt opens with none" {
 
   expect figures(tab)[0] == "682.6 kg/s" and cautions_shown(tab).is_empty()
   tab.type("Pressure", "120 bar")
-  expect cautions_shown(tab) == both("347.4")
+  expect cautions_shown(tab) == both_doubts("347.4")
 }
 
 test "a tab that was frozen confirms only the numbers that it showed" {

@@ -1,7 +1,8 @@
-// A press counts if it's let go where it began, and not if it slides off.
+// A press counts if it's let go where it began, and not if it slides off. That holds even when it
+// ends an entry which moves its button.
 import test_tabs { BoundingBox, BrowserTab, css }
 import ./pointer { hold }
-import ./steps { cautions_shown, enter, open_doubted, open_sized }
+import ./steps { both_doubts, cautions_shown, enter, open_doubted, open_sized }
 
 with test_tabs
 
@@ -86,4 +87,37 @@ test "a button that's still disabled after the entry does nothing, and the entry
   tab.type("Salt minimum", "340")
   hold(tab, tab.bounding_box(css(".clock button")), is_finger: is_finger).let_go()
   expect tab.value("Salt minimum") == "340.0" and tab.is_disabled("Run the night")
+}
+
+fn click_or_tap(tab: BrowserTab, has_touch: Bool, target: Str) {
+  if has_touch { tab.tap(target) } else { tab.click(target) }
+}
+
+test "a click isn't lost when it ends an entry, and a caution moves its button" {
+  set_time_limit(120s)
+  has_touch = each(false, true)
+  tab = open_sized(each(1400, 390), 4000, has_touch: has_touch)
+  tab.type("Boiling point", "330")
+  click_or_tap(tab, has_touch, "Use the least flow")
+  expect tab.is_disabled("Use the least flow") and cautions_shown(tab) == both_doubts("324.7")
+  tab.type("Water heat capacity", "5.5")
+  click_or_tap(tab, has_touch, "They're still right")
+  expect cautions_shown(tab).is_empty()
+  tab.type("Boiling point", "320")
+  click_or_tap(tab, has_touch, "Keep this design")
+  expect tab.is_visible("This design is kept")
+  tab.type("Boiling point", "330")
+  click_or_tap(tab, has_touch, "Run the night")
+  expect tab.is_visible("Pause")
+}
+
+test "a tick isn't lost when it ends an entry, and a caution or a refusal moves the box" {
+  set_time_limit(120s)
+  has_touch = each(false, true)
+  tab = open_sized(390, 4000, has_touch: has_touch)
+  for (typed, is_ticked) in [("330", true), ("hot", false)] {
+    tab.type("Boiling point", typed)
+    click_or_tap(tab, has_touch, "Reheat")
+    expect tab.is_checked("Reheat") == is_ticked and tab.value("Boiling point") == "330.0"
+  }
 }

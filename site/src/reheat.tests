@@ -1,10 +1,10 @@
 // Reheat, as it's entered and as the page reports it.
 import json
-import test_tabs { BrowserTab, css, open_blank_tab, open_tab, role }
+import test_tabs { BrowserTab, css, open_tab, role }
 import ./examples { reheated_tower, tower }
 import ./steps {
-  cautions_shown, copy_query, earlier_entries, enter, figures, open_example, open_reheated_tower,
-  pinch_shown, stored_list, verdict,
+  both_doubts, cautions_shown, copy_query, earlier_entries, enter, figures, open_example,
+  open_reheated_tower, pinch_shown, stored_list, verdict,
 }
 
 with test_tabs
@@ -95,9 +95,7 @@ test "a new pressure leaves the reheat alone, and a reload, a tab and a link all
   tab.reload()
   for it in [tab, open_tab("/"), open_tab("/?{copy_query(tab)}", browser: "friend")] {
     expect figures(it)[0] == "806.6 kg/s" and numbers(it) == ["330.0", "520.0", "90", "2.250"]
-    expect cautions_shown(it) == ["Water", "Steam"].map(
-      name => "{name} heat capacity belongs to a boiling point of 324.7 °C."
-    )
+    expect cautions_shown(it) == both_doubts("324.7")
   }
 }
 
@@ -160,18 +158,4 @@ test "a frozen tab's entry doesn't bring back the reheat that another has taken 
   enter(tab, "Reheat in", "400")
   expect not tab.is_checked("Reheat") and tab.stored(:local, "design") == json.encode(tower)
   expect tab.is_visible("Your entry for Reheat in, “400”, was refused and hasn't been used.")
-}
-
-test "a tick isn't lost when it ends an entry, and a caution or a refusal moves the box" {
-  set_time_limit(120s)
-  has_touch = each(false, true)
-  tab = open_blank_tab()
-  if has_touch { tab.add_touch_screen() }
-  tab.visit("/")
-  tab.resize(390, 4000)
-  for (typed, is_ticked) in [("330", true), ("hot", false)] {
-    tab.type("Boiling point", typed)
-    if has_touch { tab.tap("Reheat") } else { tab.click("Reheat") }
-    expect tab.is_checked("Reheat") == is_ticked and tab.value("Boiling point") == "330.0"
-  }
 }

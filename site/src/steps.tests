@@ -52,6 +52,15 @@ pub fn verdict(tab: BrowserTab) -> List<Text> { tab.texts(css(".verdict h2, .ver
 
 pub fn cautions_shown(tab: BrowserTab) -> List<Text> { tab.texts(css(".results .caution p")) }
 
+// What the page says of a capacity that's in doubt.
+pub fn doubt(capacity: Str, boiling_point: Str) -> Text {
+  "{capacity} heat capacity belongs to a boiling point of {boiling_point} °C."
+}
+
+pub fn both_doubts(boiling_point: Str) -> List<Text> {
+  [doubt("Water", boiling_point), doubt("Steam", boiling_point)]
+}
+
 pub fn marked_fields(tab: BrowserTab) -> List<Text> { tab.texts(css(".doubted > :first-child")) }
 
 pub fn kept_flows(tab: BrowserTab) -> List<Text> { tab.texts(css("tbody tr > :nth-child(4)")) }
