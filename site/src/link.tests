@@ -1,5 +1,5 @@
 import json
-import test_tabs { css, open_tab }
+import test_tabs { open_tab }
 import ./examples { Example }
 import ./samples { plain, plain_reheat, reheated, uneven }
 import ./steam_table { Pressure }
@@ -123,44 +123,4 @@ test "a link from before there was doubt opens with none" {
       + "&latent_heat=931.1&steam_capacity=3.680&steam_flow=120.0&minimum_pinch=15.0"
   )
   expect figures(tab)[0] == "682.6 kg/s" and cautions_shown(tab).is_empty()
-}
-
-test "opening a friend's link in a new tab doesn't lose one's own design" {
-  query = copied_query()
-  own = open_tab("/", browser: "friend")
-  enter(own, "Salt in", "580")
-  open_tab("/?{query}", browser: "friend").close()
-  expect own.value("Salt in") == "550.0" and own.is_disabled("Undo")
-  own.click("Earlier designs")
-  own.click("Salt 580.0 → 320.0, water 245.0 → 520.0 °C, 711.4 kg/s")
-  expect own.value("Salt in") == "580.0"
-}
-
-type Replacement = link | example | kept
-
-test "a design can be had back after a reload, however it was replaced" {
-  set_time_limit(120s)
-  ways = [Replacement.all[each(0..3)], Replacement.all[each(0..3)]]
-  query = copied_query()
-  tab = open_tab("/", browser: "friend")
-  tab.click("Keep this design")
-
-  // A rejected design is work too, and it can't be kept.
-  own = json.encode(Design { ..uneven, salt_minimum: 400 })
-  tab.store(:local, "design", own)
-  for way in ways {
-    match way {
-      :link => tab.visit("/?{query}")
-      :example => for target in ["Examples", Example.factory.title] { tab.click(target) }
-      :kept => tab.click("Open design 1")
-    }
-
-    enter(tab, "Steam flow", "50")
-    tab.reload()
-  }
-
-  tab.click("Earlier designs")
-  expect tab.count(css("[role=menuitem] .summary")) == 2
-  tab.click(css("[role=menuitem]", showing: "Salt 546.4"))
-  expect tab.stored(:local, "design") == own
 }

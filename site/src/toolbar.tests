@@ -1,7 +1,10 @@
 import json
-import test_tabs { BrowserTab, open_tab, role, wait }
-import ./samples { plain }
-import ./steps { earlier_entries, enter, figures, open_example, open_plain, stored_list }
+import test_tabs { BrowserTab, css, open_tab, role, wait }
+import ./design { Design }
+import ./samples { plain, uneven }
+import ./steps {
+  copy_query, earlier_entries, enter, figures, open_example, open_plain, stored_list,
+}
 
 with test_tabs
 
@@ -71,4 +74,44 @@ test "a frozen tab puts back all that it cleared, even what it hadn't heard of" 
   clear(tab)
   tab.click("Put them back")
   expect tab.stored(:local, "earlier") == newer
+}
+
+test "opening a friend's link in a new tab doesn't lose one's own design" {
+  query = copy_query(open_plain())
+  own = open_tab("/", browser: "friend")
+  enter(own, "Salt in", "580")
+  open_tab("/?{query}", browser: "friend").close()
+  expect own.value("Salt in") == "550.0" and own.is_disabled("Undo")
+  own.click("Earlier designs")
+  own.click("Salt 580.0 → 320.0, water 245.0 → 520.0 °C, 711.4 kg/s")
+  expect own.value("Salt in") == "580.0"
+}
+
+type Replacement = link | example | kept
+
+test "a design can be had back after a reload, however it was replaced" {
+  set_time_limit(120s)
+  ways = [Replacement.all[each(0..3)], Replacement.all[each(0..3)]]
+  query = copy_query(open_plain())
+  tab = open_tab("/", browser: "friend")
+  tab.click("Keep this design")
+
+  // A rejected design is work too, and it can't be kept.
+  own = json.encode(Design { ..uneven, salt_minimum: 400 })
+  tab.store(:local, "design", own)
+  for way in ways {
+    match way {
+      :link => tab.visit("/?{query}")
+      :example => open_example(tab, :factory)
+      :kept => tab.click("Open design 1")
+    }
+
+    enter(tab, "Steam flow", "50")
+    tab.reload()
+  }
+
+  tab.click("Earlier designs")
+  expect tab.count(css("[role=menuitem] .summary")) == 2
+  tab.click(css("[role=menuitem]", showing: "Salt 546.4"))
+  expect tab.stored(:local, "design") == own
 }
