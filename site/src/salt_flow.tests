@@ -5,8 +5,8 @@ import test_tabs { BrowserTab, css, open_tab, role, wait }
 import ./design { Design, Tenths }
 import ./examples { Example, tower }
 import ./steps {
-  cautions_shown, copy_query, enter, figures, open_on, open_plain, open_reheated_tower, pinch_shown,
-  pull, verdict,
+  cautions_shown, copy_query, enter, figures, notices, open_on, open_plain, open_reheated_tower,
+  pinch_shown, pull, verdict,
 }
 
 with test_tabs
@@ -126,11 +126,6 @@ test "the field shows the design's flow, even if the entry didn't move Salt out"
   expect flow_and_outlet(tab) == ["754.9", "320.0"] and tab.is_disabled("Undo")
   enter(tab, "Salt flow", "700")
   expect flow_and_outlet(tab) == ["699.8", "300.7"]
-}
-
-// The × is a notice's button.
-fn notices(tab: BrowserTab) -> List<Text> {
-  tab.texts(css(".toast")).map(it => it.replace(" ×", ""))
 }
 
 fn rounding_notice(used: Str, entered: Str) -> Text {

@@ -63,6 +63,11 @@ pub fn both_doubts(boiling_point: Str) -> List<Text> {
 
 pub fn marked_fields(tab: BrowserTab) -> List<Text> { tab.texts(css(".doubted > :first-child")) }
 
+// The × is a notice's button.
+pub fn notices(tab: BrowserTab) -> List<Text> {
+  tab.texts(css(".toast")).map(it => it.replace(" ×", ""))
+}
+
 pub fn kept_flows(tab: BrowserTab) -> List<Text> { tab.texts(css("tbody tr > :nth-child(4)")) }
 
 // The kept or the earlier designs as they're stored, given each design's JSON.
