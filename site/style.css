@@ -23,7 +23,7 @@ p, dl, dd, ul { margin: 0; }
 .tone-water { --tone: var(--water); }
 .tone-preheater { --tone: light-dark(#2a9db5, #5cc8de); }
 .tone-boiler { --tone: var(--water); }
-.tone-superheater { --tone: light-dark(#9a5fd0, #cda0f5); }
+.tone-both_branches, .tone-superheater { --tone: light-dark(#9a5fd0, #cda0f5); }
 .tone-reheater { --tone: var(--reheat); }
 .tone-plain { --tone: var(--foreground); }
 

@@ -72,7 +72,7 @@
 
 /* The third title may take two lines. If the graph gave up the room, it would move during a drag. */
 .shares.reheated { min-height: 5rem; }
-.shares.reheated .tone-superheater dt { min-width: 6.2em; }
+.shares.reheated .tone-both_branches dt { min-width: 6.2em; }
 .shares strong { font: 600 1.35rem/1.1 var(--font-heading); }
 
 @media (max-width: 34rem) {

@@ -93,7 +93,7 @@ test "each share's label begins where its part of the bar does" {
 
   // A part that's too narrow for its label doesn't push the one beyond the boiler out of place.
   enter(tab, "Water in", "300")
-  (part, label) = (css(".bar .tone-superheater"), css(".shares .tone-superheater"))
+  (part, label) = (css(".bar .tone-both_branches"), css(".shares .tone-both_branches"))
   expect (tab.bounding_box(label).x - tab.bounding_box(part).x).abs() < 1.0
 }
 

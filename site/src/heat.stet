@@ -1,5 +1,5 @@
-// The heat balance. Salt and water pass through three exchangers in opposite directions. A
-// reheater stands beside the superheater, and the two count as the third.
+// The heat balance. Salt and water pass through three exchangers in opposite directions. The
+// third has two branches, the superheater and any reheater, which stand side by side.
 //
 // A "heat" here is for one kilogram, in thousandths of a joule. That's what comes of multiplying
 // the units of a heat capacity by those of a temperature and by a percent, so it's always a whole
@@ -22,10 +22,11 @@ pub type Corner =
 // In the order that the water reaches them.
 pub const water_corners: List<Corner> = [:cold_end, :boiling_starts, :boiling_ends, :hot_end]
 
-pub table Exchanger | title: Str    | inlet: Corner   | outlet: Corner {
-  preheater         | "Preheater"   | :cold_end       | :boiling_starts
-  boiler            | "Boiler"      | :boiling_starts | :boiling_ends
-  superheater       | "Superheater" | :boiling_ends   | :hot_end
+// Each has one of the three shares of the heat.
+pub table Exchanger | inlet: Corner   | outlet: Corner {
+  preheater         | :cold_end       | :boiling_starts
+  boiler            | :boiling_starts | :boiling_ends
+  both_branches     | :boiling_ends   | :hot_end
 }
 
 // The hot salt divides between these, and joins again before the boiler.
@@ -63,9 +64,11 @@ pub fn heat_in(design: Design, exchanger: Exchanger) -> Int {
   match exchanger {
     :preheater => sensible_heat(design.water_capacity, design.water_in, design.boiling_point)
     :boiler => design.latent_heat.units * 100_000
-    :superheater => branch_heat(design, :superheater) + branch_heat(design, :reheater)
+    :both_branches => branch_heat(design, :superheater) + branch_heat(design, :reheater)
   }
 }
+
+pub fn is_either_branch_working(design: Design) -> Bool { heat_in(design, :both_branches) > 0 }
 
 // The heat that a kilogram of water has gained by the time that it reaches a corner.
 pub fn heat_up_to(design: Design, corner: Corner) -> Int {
@@ -78,7 +81,7 @@ pub fn heat_up_to(design: Design, corner: Corner) -> Int {
 }
 
 pub fn total_heat(design: Design) -> Int {
-  heat_in(design, :preheater) + heat_in(design, :boiler) + heat_in(design, :superheater)
+  heat_in(design, :preheater) + heat_in(design, :boiler) + heat_in(design, :both_branches)
 }
 
 // The heat that a kilogram of salt loses between the two tanks.
@@ -137,7 +140,7 @@ pub fn shown_flow(design: Design) -> Tenths {
 fn salt_part(design: Design, branch: Branch) -> Ratio {
   claim 0 <= result.top <= result.bottom <= 54_000_000_000
 
-  both = heat_in(design, :superheater)
+  both = heat_in(design, :both_branches)
   if both == 0 {
     return Ratio { top: if branch == :superheater { 1 } else { 0 }, bottom: 1 }
   }
@@ -197,7 +200,7 @@ pub proof fn each_branch_conserves_heat(design: Design, branch: Branch) {
 
   // The whole flow gives the heat of both, and the branch has its part of each.
   heat_is_conserved(design, :boiling_ends, :hot_end)
-  prove part.top * heat_in(design, :superheater) == part.bottom * branch_heat(design, branch)
+  prove part.top * heat_in(design, :both_branches) == part.bottom * branch_heat(design, branch)
 }
 
 // All of the salt takes one branch or the other. An idle one gets none, unless both are idle, when
@@ -251,7 +254,7 @@ pub proof fn water_follows_its_heat(design: Design, exchanger: Exchanger) {
   claim match exchanger {
     :preheater => gained == 100 * design.water_capacity.units * rise
     :boiler => rise == 0 and water_at(design, exchanger.inlet) == design.boiling_point
-    :superheater =>
+    :both_branches =>
       gained == 100 * design.steam_capacity.units * rise + branch_heat(design, :reheater)
   }
 }

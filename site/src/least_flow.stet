@@ -1,6 +1,9 @@
 // The colder the salt leaves, the less of it has to flow. This finds how cold it may leave.
 import ./design { Celsius, Design, Tenths }
-import ./heat { Corner, heat_in, heat_up_to, hottest_steam, salt_flow, total_heat, water_at }
+import ./heat {
+  Corner, heat_in, heat_up_to, hottest_steam, is_either_branch_working, salt_flow, total_heat,
+  water_at,
+}
 import ./pinch { gap_at }
 import ./ratio { Term }
 import ./verdict { is_accepted, is_pinch_too_narrow }
@@ -21,7 +24,7 @@ pub fn with_least_flow(design: Design) -> Design? {
   var by_pinch = max(coldest_outlet(design, :cold_end), coldest_outlet(design, :boiling_starts))
 
   // If both branches are idle, the reheater's inlet is at the hot end too.
-  if heat_in(design, :superheater) > 0 {
+  if is_either_branch_working(design) {
     by_pinch = max(by_pinch, coldest_outlet(design, :reheater_inlet))
   }
 
@@ -65,7 +68,7 @@ proof fn limits_are_exact(design: Design, salt_out: Celsius) {
     == (design.salt_in - hottest_steam(design) >= design.minimum_pinch
       and salt_out >= coldest_outlet(design, :cold_end)
       and salt_out >= coldest_outlet(design, :boiling_starts)
-      and (heat_in(design, :superheater) == 0
+      and (heat_in(design, :both_branches) == 0
         or salt_out >= coldest_outlet(design, :reheater_inlet))
       and salt_out >= design.salt_minimum)
 
@@ -74,10 +77,10 @@ proof fn limits_are_exact(design: Design, salt_out: Celsius) {
   prove total_heat(other) == total
   outlet_is_exact(design, salt_out, :cold_end)
   outlet_is_exact(design, salt_out, :boiling_starts)
-  if heat_in(design, :superheater) > 0 { outlet_is_exact(design, salt_out, :reheater_inlet) }
+  if is_either_branch_working(design) { outlet_is_exact(design, salt_out, :reheater_inlet) }
   prove (gap_at(other, :reheater_outlet).top >= least)
     == (design.salt_in - water_at(design, :reheater_outlet) >= design.minimum_pinch)
-  prove if heat_in(design, :superheater) == 0 {
+  prove if heat_in(design, :both_branches) == 0 {
     gap_at(other, :reheater_inlet).top == gap_at(other, :reheater_outlet).top
   }
 

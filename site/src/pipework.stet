@@ -42,7 +42,7 @@ pub view Pipework(design: Design, minute: Minute) {
     <Tank title="Cold tank" x={40} tonnes={design.hot_tank - left} full={design.hot_tank}/>
     <Tank title="Hot tank" x={1030} tonnes={left} full={design.hot_tank}/>
     for exchanger in Exchanger.all {
-      if exchanger == :superheater and design.reheat is not none {
+      if exchanger == :both_branches and design.reheat is not none {
         <Branches design={design}/>
       } else {
         <Vessel design={design} exchanger={exchanger}/>
@@ -75,7 +75,7 @@ view Vessel(design: Design, exchanger: Exchanger) {
     transform="translate({x_at(exchanger.inlet) + corner_spacing / 2} 0)"
   >
     <rect class="casing" x="-56" y="276" width="112" height="104" rx="22"/>
-    <text y="305">{exchanger.title}</text>
+    <text y="305">{wording.share_title(design, exchanger)}</text>
     <text class="share" y="336">"{percent(design, exchanger)}%"</text>
     <text y="360">"{megawatts(design, exchanger)} MW"</text>
   </g>
@@ -114,9 +114,9 @@ view Branches(design: Design) {
 
   <g class="vessel" transform="translate({middle - 30} 0)">
     <text y="414">
-      "{wording.share_title(design, :superheater)} "
-      <tspan class="share">"{percent(design, :superheater)}%"</tspan>
-      " {megawatts(design, :superheater)} MW"
+      "{wording.share_title(design, :both_branches)} "
+      <tspan class="share">"{percent(design, :both_branches)}%"</tspan>
+      " {megawatts(design, :both_branches)} MW"
     </text>
   </g>
   for branch in Branch.all {

@@ -38,8 +38,9 @@ pub fn branch_megawatts(design: Design, branch: Branch) -> Tenths {
   other_branch: Branch = if branch == :superheater { :reheater } else { :superheater }
   own = design.steam_flow.units * branch_heat(design, branch)
   other = design.steam_flow.units * branch_heat(design, other_branch)
-  left_over =
-    megawatts(design, :superheater).units - own / tenth_of_a_megawatt - other / tenth_of_a_megawatt
+  left_over = megawatts(design, :both_branches).units
+    - own / tenth_of_a_megawatt
+    - other / tenth_of_a_megawatt
   (loss, other_loss) = (own % tenth_of_a_megawatt, other % tenth_of_a_megawatt)
   is_first = loss > other_loss or (loss == other_loss and branch == :superheater)
   gets_one = left_over == 2 or (left_over == 1 and is_first)
@@ -52,7 +53,7 @@ fn heats_times(factor: Int, design: Design) -> [Size; 3] {
   [
     factor * heat_in(design, :preheater),
     factor * heat_in(design, :boiler),
-    factor * heat_in(design, :superheater),
+    factor * heat_in(design, :both_branches),
   ]
 }
 
@@ -71,9 +72,11 @@ fn share_of(tops: [Size; 3], bottom: Size, exchanger: Exchanger) -> Tenths {
 }
 
 pub proof fn shares_add_up(design: Design) {
-  claim percent(design, :preheater) + percent(design, :boiler) + percent(design, :superheater)
+  claim percent(design, :preheater) + percent(design, :boiler) + percent(design, :both_branches)
     == 100
-  claim megawatts(design, :preheater) + megawatts(design, :boiler) + megawatts(design, :superheater)
+  claim megawatts(design, :preheater)
+      + megawatts(design, :boiler)
+      + megawatts(design, :both_branches)
     == duty(design).rounded()
 
   parts_make_whole(heats_times(1000, design), total_heat(design))
@@ -81,14 +84,14 @@ pub proof fn shares_add_up(design: Design) {
 
 pub proof fn branches_add_up(design: Design) {
   claim branch_megawatts(design, :superheater) + branch_megawatts(design, :reheater)
-    == megawatts(design, :superheater)
+    == megawatts(design, :both_branches)
 }
 
 proof fn parts_make_whole(tops: [Size; 3], bottom: Size) {
   require bottom > 0 and tops[0] + tops[1] + tops[2] == 1000 * bottom
   claim share_of(tops, bottom, :preheater)
       + share_of(tops, bottom, :boiler)
-      + share_of(tops, bottom, :superheater)
+      + share_of(tops, bottom, :both_branches)
     == 100
 
   spec lost = tops[0] % bottom + tops[1] % bottom + tops[2] % bottom

@@ -37,11 +37,11 @@ test "the third share holds both branches" {
 test "branches that would each round the same way still add up, and a tie goes to the superheater" {
   // Each takes 40.04 MW, and the other two exchangers take 40.04 and 120.12.
   design = Design { ..plain, steam_flow: 100.1, reheat: Reheat { ..plain_reheat, inlet: 320 } }
-  expect megawatts(design, :superheater) == 80.1 and branches(design) == [40.1, 40]
+  expect megawatts(design, :both_branches) == 80.1 and branches(design) == [40.1, 40]
 }
 
 test "any design's branches add up, and agree with the model" (design: Design) {
-  expect branches(design).sum(it => it.units) == megawatts(design, :superheater).units
+  expect branches(design).sum(it => it.units) == megawatts(design, :both_branches).units
   for i, exact in Model(design).branch_megawatts {
     expect is_within(branches(design)[i], exact, 0.1) and (exact > 0.0 or branches(design)[i] == 0)
   }

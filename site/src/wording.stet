@@ -1,6 +1,9 @@
 // The words and figures that describe a design, which several parts of the page share.
 import ./design { Design, Tenths }
-import ./heat { Corner, Exchanger, heat_in, hottest_steam, shown_flow, shown_hours, water_at }
+import ./heat {
+  Branch, Corner, Exchanger, hottest_steam, is_either_branch_working, shown_flow, shown_hours,
+  water_at,
+}
 import ./least_flow { with_least_flow }
 import ./pinch { gap_at, pinch, pinch_corner }
 import ./verdict { is_accepted, is_pinch_too_narrow, is_salt_too_cold }
@@ -15,8 +18,12 @@ pub table place(corner: Corner) -> Str {
 }
 
 pub fn share_title(design: Design, exchanger: Exchanger) -> Str {
-  has_both = exchanger == :superheater and design.reheat is not none
-  if has_both { "Superheater and reheater" } else { exchanger.title }
+  match exchanger {
+    :preheater => "Preheater"
+    :boiler => "Boiler"
+    :both_branches if design.reheat is none => Branch.superheater.title
+    :both_branches => "Superheater and reheater"
+  }
 }
 
 pub fn ends(design: Design) -> Text {
@@ -68,7 +75,7 @@ pub fn advice(design: Design) -> Text {
 // both branches are idle, it has cooled a little by the reheater's inlet too.
 fn coolest_inlet(design: Design) -> Tenths {
   var floor = max(design.boiling_point + design.minimum_pinch, design.salt_minimum)
-  if heat_in(design, :superheater) > 0 {
+  if is_either_branch_working(design) {
     floor = max(floor, water_at(design, :reheater_inlet) + design.minimum_pinch)
   }
 
