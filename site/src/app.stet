@@ -4,6 +4,7 @@ import ./chart { Chart }
 import ./close_up { CloseUp }
 import ./comparison { Comparison }
 import ./inputs { Inputs }
+import ./keys
 import ./plant { Plant }
 import ./results { Results }
 import ./toolbar { Toolbar }
@@ -11,7 +12,7 @@ import ./workbench
 import ./working { Working }
 
 view Page() {
-  <div class="page" on.keydown={toolbar.press(event)}>
+  <div class="page" on.keydown={keys.press_on_page(event)}>
     <header class="masthead">
       <hgroup>
         <h1>"Salt and Steam Pinch"</h1>

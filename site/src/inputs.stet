@@ -1,9 +1,8 @@
 // The fields for a design's numbers.
-import browser
 import icons { Icon }
+import ./keys
 import ./setting { Setting }
 import ./steam_table { Pressure, pressure_of }
-import ./toolbar
 import ./typing { Quantity }
 import ./workbench
 
@@ -61,29 +60,10 @@ view PressureField() {
   </label>
 }
 
-// A browser's menu has its own Undo and Redo, and the old text that they bring back isn't typing.
-fn is_from_history(event: EventHandle) -> Bool {
-  browser.event_of(event)?.as<InputEvent>()?.input_type is some("historyUndo" | "historyRedo")
-}
-
 view Field(quantity: Quantity) {
   live mistake = typing.mistakes.get(quantity)
   live typed = typing.typed_in(quantity)
   live is_in_doubt = quantity.capacity()?.is_in_doubt(workbench.design) else false
-
-  fn press(event: KeyEvent) {
-    if event.key == "Enter" { typing.end_entry() }
-
-    // A finger's drag leaves the focus here, but it's the drag that Escape and Undo take back.
-    if workbench.is_dragging { return }
-    if event.key == "Escape" { typing.give_up(quantity) }
-
-    // The keys for Undo and Redo go on to the design, unless there's text for them to stop at.
-    shortcut = toolbar.shortcut_for(event) else return
-    if @typed is none and (@mistake is none or shortcut == :redo) { return }
-    event.stop_propagation()
-    if shortcut == :undo { typing.take_back(quantity) }
-  }
 
   // With no reheat, its fields draw nothing.
   number = quantity.text_in(workbench.design) else return
@@ -97,15 +77,9 @@ view Field(quantity: Quantity) {
       aria-invalid={@mistake is not none}
       aria-describedby="unit-{quantity.name()} doubt-{quantity.name()} mistake-{quantity.name()}"
       value={@typed else @mistake?.typed else number}
-      on.input={
-        if is_from_history(event.handle) {
-          typing.take_back(quantity)
-        } else {
-          typing.note(quantity, value)
-        }
-      }
+      on.input={keys.edit_field(quantity, value, event.handle)}
       on.blur={typing.leave_field()}
-      on.keydown={press(event)}
+      on.keydown={keys.press_in_field(quantity, event)}
     />
     <span class="unit" id="unit-{quantity.name()}">{quantity.unit()}</span>
     if @is_in_doubt {

@@ -1,35 +1,11 @@
-// The commands that act on the whole design, and their keys.
+// The commands that act on the whole design.
 import icons { Icon }
 import widgets/menus
-import widgets/shortcuts
 import ./examples { Example }
 import ./link
 import ./summary { Summary }
 import ./wording
 import ./workbench
-
-pub type Shortcut = undo | redo
-
-const commands = [
-  shortcuts.Command { id: Shortcut.undo, label: "Undo", keys: "mod+z" },
-  shortcuts.Command { id: Shortcut.redo, label: "Redo", keys: "mod+shift+z" },
-]
-
-var listener = shortcuts.Listener()
-
-// The listener would leave these keys to a text field, whose own Undo knows nothing of the design.
-pub fn shortcut_for(event: KeyEvent) -> Shortcut? {
-  @listener.press(KeyEvent { ..event, in_text_field: false }, commands)
-}
-
-pub fn press(event: KeyEvent) {
-  if event.key == "Escape" { workbench.cancel_drag() }
-  shortcut = shortcut_for(event) else return
-  match shortcut {
-    :undo => workbench.step_back()
-    :redo => workbench.step_forward()
-  }
-}
 
 // An empty menu's button is disabled, so it can't take the focus back.
 fn clear_earlier() {

@@ -1,4 +1,5 @@
-// The text in the fields that the design hasn't taken, and how it's entered or taken back.
+// The text in the fields that the design hasn't taken, and how it's entered or dropped.
+// keys.stet says which key does which.
 import page
 import widgets/toasts
 import ./design { Capacity, Design }
@@ -50,7 +51,7 @@ pub fn typed_in(quantity: Quantity) -> Text? {
 }
 
 // Deleting stray keys takes them back, and doesn't enter the number that's left.
-pub fn note(quantity: Quantity, text: Str) {
+pub fn record_typing(quantity: Quantity, text: Str) {
   if @pending?.quantity != quantity { end_entry() }
   before = @mistakes.get(quantity)?.typed else quantity.text_in(workbench.design) else return
   was_only_added = @pending?.is_only_added else true
@@ -61,15 +62,11 @@ pub fn note(quantity: Quantity, text: Str) {
   }
 }
 
-// Takes back the field's typing, or if it has none, its refused entry.
-pub fn take_back(quantity: Quantity) {
-  if @pending?.quantity == quantity { @pending = none } else { _ = @mistakes.swap_remove(quantity) }
+pub fn drop_typing(quantity: Quantity) {
+  if @pending?.quantity == quantity { @pending = none }
 }
 
-pub fn give_up(quantity: Quantity) {
-  take_back(quantity)
-  _ = @mistakes.swap_remove(quantity)
-}
+pub fn drop_refusal(quantity: Quantity) { _ = @mistakes.swap_remove(quantity) }
 
 // An entry can raise a caution or be refused, which moves the buttons below the toolbar. So one
 // that's ended by pressing such a button waits until that's let go, which is just before its click.
@@ -105,7 +102,7 @@ pub fn end_entry() {
     return
   }
 
-  _ = @mistakes.swap_remove(quantity)
+  drop_refusal(quantity)
   if quantity == :salt_flow and entry.flow_notice(shown, workbench.design, text) is some(notice) {
     toasts.show(notice)
   }
