@@ -129,7 +129,7 @@ test "the figures agree with the model at the greatest flow and at the least" {
   flow = if base == greatest { 5_000_000_000.0 } else { 0.2 }
   enter(tab, "Salt flow", flow.to_fixed(1))
   if base == least {
-    expect tab.has_text(css(".mistake"), "too much")
+    expect tab.has_text(css(".refusal"), "too much")
     return
   }
 

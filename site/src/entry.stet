@@ -6,7 +6,8 @@ import ./setting { Setting }
 
 must not panic
 
-pub data Refusal { reason: Text }
+// An entry that wasn't taken, and why not.
+pub data Refusal { typed: Text, reason: Text }
 
 pub fn enter(design: Design, setting: Setting, typed: Str) -> Design fails Refusal {
   spec number = read_number(typed, setting.places)
@@ -22,16 +23,22 @@ pub fn enter(design: Design, setting: Setting, typed: Str) -> Design fails Refus
   }
 
   // Another tab may have taken the reheat away.
-  if setting.value_in(design) is none { fail Refusal { reason: "This design has no reheat." } }
+  if setting.value_in(design) is none {
+    fail Refusal { typed, reason: "This design has no reheat." }
+  }
+
   value = read_number(typed, setting.places)
-    else fail Refusal { reason: asked_for(setting.places, typed) }
+    else fail Refusal { typed, reason: asked_for(setting.places, typed) }
   if value < setting.lowest or value > setting.highest {
     range = "{setting.format(setting.lowest)} to {setting.with_unit(setting.highest)}"
-    fail Refusal { reason: "Enter {range}." }
+    fail Refusal { typed, reason: "Enter {range}." }
   }
 
   (lowest, highest) = setting.limits_in(design)
-  if value < lowest or value > highest { fail Refusal { reason: out_of_order(design, setting) } }
+  if value < lowest or value > highest {
+    fail Refusal { typed, reason: out_of_order(design, setting) }
+  }
+
   setting.set_in(design, value)
 }
 
@@ -49,8 +56,8 @@ pub fn enter_flow(design: Design, typed: Str) -> Design fails Refusal {
     }
   }
 
-  flow = read_number(typed, 1) else fail Refusal { reason: unread_flow(typed) }
-  with_flow(design, flow) catch fault { fail Refusal { reason: bad_flow(fault) } }
+  flow = read_number(typed, 1) else fail Refusal { typed, reason: unread_flow(typed) }
+  with_flow(design, flow) catch fault { fail Refusal { typed, reason: bad_flow(fault) } }
 }
 
 pub fn is_shown_flow(design: Design, typed: Str) -> Bool {

@@ -91,7 +91,10 @@ test "the reheated part is a whole percent, from 1 to 100" {
 }
 
 test "an entry doesn't add reheat to a design that has none" {
-  expect enter(plain, :reheat_in, "300") fails Refusal { reason: "This design has no reheat." }
+  expect enter(plain, :reheat_in, "300") fails Refusal {
+    typed: "300",
+    reason: "This design has no reheat.",
+  }
 }
 
 test "the boiling point carries an end that it passes" {

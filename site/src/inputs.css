@@ -23,7 +23,7 @@ h2 { padding-bottom: 0.15rem; border-bottom: 1px solid var(--rule); color: var(-
 .field input { text-align: right; }
 .field > select { grid-column: span 2; align-items: center; }
 .unit { color: var(--muted-foreground); font-size: 0.75rem; }
-.mistake { color: var(--bad); font-size: 0.8rem; }
+.refusal { color: var(--bad); font-size: 0.8rem; }
 
 /* The mark lies inside its field, so that the fields below don't move under the pointer. */
 .doubted { position: relative; }

@@ -1,9 +1,10 @@
 // The fields for a design's numbers.
 import icons { Icon }
 import ./keys
+import ./quantity { Quantity }
 import ./setting { Setting }
 import ./steam_table { Pressure, pressure_of }
-import ./typing { Quantity }
+import ./typing
 import ./workbench
 
 pub view Inputs() {
@@ -61,7 +62,7 @@ view PressureField() {
 }
 
 view Field(quantity: Quantity) {
-  live mistake = typing.mistakes.get(quantity)
+  live refusal = typing.refusals.get(quantity)
   live typed = typing.typed_in(quantity)
   live is_in_doubt = quantity.capacity()?.is_in_doubt(workbench.design) else false
 
@@ -74,9 +75,9 @@ view Field(quantity: Quantity) {
       inputmode="decimal"
       autocomplete="off"
       aria-label={quantity.label()}
-      aria-invalid={@mistake is not none}
-      aria-describedby="unit-{quantity.name()} doubt-{quantity.name()} mistake-{quantity.name()}"
-      value={@typed else @mistake?.typed else number}
+      aria-invalid={@refusal is not none}
+      aria-describedby="unit-{quantity.name()} doubt-{quantity.name()} refusal-{quantity.name()}"
+      value={@typed else @refusal?.typed else number}
       on.input={keys.edit_field(quantity, value, event.handle)}
       on.blur={typing.leave_field()}
       on.keydown={keys.press_in_field(quantity, event)}
@@ -89,9 +90,9 @@ view Field(quantity: Quantity) {
       </span>
     }
   </label>
-  if @mistake is some(mistake) {
-    <p class="mistake" id="mistake-{quantity.name()}" role="alert">
-      "{mistake.reason} Still using {number}."
+  if @refusal is some(refusal) {
+    <p class="refusal" id="refusal-{quantity.name()}" role="alert">
+      "{refusal.reason} Still using {number}."
     </p>
   }
 }

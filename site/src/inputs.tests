@@ -117,7 +117,7 @@ test "an entry that's corrected or withdrawn needs no notice" {
   enter(tab, "Salt out", "1234")
   if each(true, false) { tab.press("escape") } else { enter(tab, "Salt out", "310") }
   enter(tab, "Salt in", "560")
-  expect tab.count(css(".mistake, .toast")) == 0
+  expect tab.count(css(".refusal, .toast")) == 0
 }
 
 test "tonnes can be typed with a space between the thousands, but not with a comma" {

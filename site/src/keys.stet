@@ -3,7 +3,8 @@
 // the field's text. With neither, Undo reaches the design.
 import browser
 import widgets/shortcuts
-import ./typing { Quantity }
+import ./quantity { Quantity }
+import ./typing
 import ./workbench
 
 type Shortcut = undo | redo
@@ -32,7 +33,7 @@ pub fn press_in_field(quantity: Quantity, event: KeyEvent) {
 
   is_typing = typing.typed_in(quantity) is not none
   match shortcut_for(event) {
-    some(:undo) if is_typing or typing.mistakes.has(quantity) => undo_text(quantity)
+    some(:undo) if is_typing or typing.refusals.has(quantity) => undo_text(quantity)
     some(:redo) if is_typing => {}
     else => return
   }

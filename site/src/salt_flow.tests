@@ -95,17 +95,17 @@ test "a refused flow stays to be corrected, and changes nothing" {
 
   enter(tab, "Salt flow", "327.4")
   expect flow_and_outlet(tab) == ["327.4", "0.1"] and verdict(tab)[0] == "Design rejected"
-  expect tab.count(css(".mistake, .toast")) == 0
+  expect tab.count(css(".refusal, .toast")) == 0
 }
 
 test "Escape withdraws a refused flow, and another change tells that it wasn't used" {
   tab = open_tab("/")
   enter(tab, "Salt flow", "5")
   tab.press("escape")
-  expect tab.value("Salt flow") == "754.9" and tab.count(css(".mistake, .toast")) == 0
+  expect tab.value("Salt flow") == "754.9" and tab.count(css(".refusal, .toast")) == 0
   enter(tab, "Salt flow", "6")
   enter(tab, "Salt out", "304.5")
-  expect tab.value("Salt flow") == "710.0" and tab.count(css(".mistake")) == 0
+  expect tab.value("Salt flow") == "710.0" and tab.count(css(".refusal")) == 0
   expect tab.is_visible("Your entry for Salt flow, “6”, was refused and hasn't been used.")
 }
 

@@ -1,6 +1,7 @@
 // Typing in a field, and entering it or taking it back.
 import json
 import test_tabs { BrowserTab, css, open_tab }
+import ./design { Design }
 import ./examples { reheated_tower, tower }
 import ./steps { cautions_shown, enter, figures, marked_fields, open_doubted, open_on, verdict }
 

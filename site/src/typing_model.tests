@@ -168,7 +168,7 @@ test "in every field, what's entered is used or refused, and what's taken back d
     model.take_step(tab, steps[rng.below(steps.size)])
     expect tab.stored(:local, "design") == json.encode(model.design)
     for i, field in model.fields { expect tab.value(field.label()) == model.text(i) }
-    expect tab.count(css(".mistake")) == model.fields.count(it => it.refused is not none)
+    expect tab.count(css(".refusal")) == model.fields.count(it => it.refused is not none)
     expect tab.count(css(".toast"), showing: "hasn't been used") == model.notices_due
     if replace(edit model.notices_due, 0) > 0 { wait(11s) }
   }
