@@ -6,6 +6,7 @@ import ./comparison { Comparison }
 import ./inputs { Inputs }
 import ./keys
 import ./plant { Plant }
+import ./presses
 import ./results { Results }
 import ./toolbar { Toolbar }
 import ./workbench
@@ -22,7 +23,7 @@ view Page() {
       </hgroup>
       <Toolbar/>
     </header>
-    <main>
+    <main id={presses.movable_area}>
       <div class="bench">
         <Chart design={workbench.design} axis={workbench.graph_axis}/>
         <section class="results panel" aria-label="Results">

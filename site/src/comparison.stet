@@ -7,10 +7,10 @@ import widgets/toasts
 import ./design { Design, Tenths }
 import ./heat { duty, shown_flow, shown_hours }
 import ./pinch { pinch }
+import ./presses { Button }
 import ./shortlist { Shortlist }
 import ./sizing { conductance }
 import ./summary { Summary }
-import ./typing
 import ./verdict { is_accepted }
 import ./wording
 import ./workbench
@@ -82,12 +82,9 @@ pub view Comparison(design: Design) {
         <h2>"Compare designs"</h2>
         <p>"A narrower pinch saves salt, but it takes larger exchangers."</p>
       </hgroup>
-      <button
-        disabled={typing.may_disable and not @kept.value.can_add(design)}
-        on.click={keep(workbench.design)}
-      >
+      <Button is_disabled={not @kept.value.can_add(design)} on.click={keep(workbench.design)}>
         {@keep_label}
-      </button>
+      </Button>
     </header>
     <div class="panel" tabindex="-1">
       if @rows.is_empty() {
@@ -115,17 +112,17 @@ pub view Comparison(design: Design) {
 }
 
 view Actions(row: Row) {
-  <button
+  <Button
     class="small"
     aria-label="Open design {row.number}"
-    disabled={typing.may_disable and row.design == workbench.design}
+    is_disabled={row.design == workbench.design}
     on.click={
       workbench.open(row.design)
       Window.scroll_into_view("handles")
     }
   >
     "Open"
-  </button>
+  </Button>
 
   // The second click of a double click would land on the row that has moved up.
   <button

@@ -1,6 +1,7 @@
 // The fields for a design's numbers.
 import icons { Icon }
 import ./keys
+import ./presses
 import ./quantity { Quantity }
 import ./setting { Setting }
 import ./steam_table { Pressure, pressure_of }
@@ -79,7 +80,7 @@ view Field(quantity: Quantity) {
       aria-describedby="unit-{quantity.name()} doubt-{quantity.name()} refusal-{quantity.name()}"
       value={@typed else @refusal?.typed else number}
       on.input={keys.edit_field(quantity, value, event.handle)}
-      on.blur={typing.leave_field()}
+      on.blur={presses.leave_field()}
       on.keydown={keys.press_in_field(quantity, event)}
     />
     <span class="unit" id="unit-{quantity.name()}">{quantity.unit()}</span>

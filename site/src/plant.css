@@ -1,5 +1,5 @@
 .clock { display: flex; flex: 0 1 28rem; min-width: 0; gap: 0.75rem; align-items: center; }
-.clock button { flex: 0 0 9rem; }
+.clock :global(button) { flex: 0 0 9rem; }
 .clock input { flex: 1; width: 6rem; min-width: 0; }
 time { font: 600 1.35rem var(--font-heading); }
 

@@ -3,8 +3,8 @@ import icons { Icon }
 import ./design { Design }
 import ./night { Minute }
 import ./pipework { Pipework, picture_height }
+import ./presses { Button }
 import ./scenery { Scenery }
-import ./typing
 import ./verdict { is_accepted }
 
 pub view Plant(design: Design) {
@@ -30,8 +30,8 @@ pub view Plant(design: Design) {
         <p>{night.outlook(design)}</p>
       </hgroup>
       <div class="clock">
-        <button
-          disabled={typing.may_disable and not is_accepted(design) and not @is_playing}
+        <Button
+          is_disabled={not is_accepted(design) and not @is_playing}
           on.click={@is_playing = not @is_playing}
         >
           if @is_playing {
@@ -39,7 +39,7 @@ pub view Plant(design: Design) {
           } else {
             <Icon name={icons.play}/> "Run the night"
           }
-        </button>
+        </Button>
         <input
           type="range"
           aria-label="Time of night"

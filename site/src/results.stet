@@ -4,7 +4,7 @@ import ./caution { cautions }
 import ./design { Design }
 import ./heat { duty }
 import ./pinch { pinch, pinch_corner }
-import ./typing
+import ./presses { Button }
 import ./verdict { is_accepted }
 import ./wording
 import ./workbench
@@ -30,15 +30,13 @@ pub view Results(design: Design) {
   </dl>
   <div class="advice">
     <p>{wording.advice(design)}</p>
-    <button
+    <Button
       class="primary"
-      disabled={
-        typing.may_disable and (workbench.least_flow is none or workbench.least_flow == design)
-      }
+      is_disabled={workbench.least_flow is none or workbench.least_flow == design}
       on.click={workbench.use_least_flow()}
     >
       "Use the least flow"
-    </button>
+    </Button>
   </div>
 }
 

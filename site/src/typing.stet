@@ -1,6 +1,5 @@
 // The text in the fields that the design hasn't taken, and how it's entered or dropped.
-// keys.stet says which key does which.
-import page
+// keys.stet says which key does which, and presses.stet when leaving a field ends its entry.
 import widgets/toasts
 import ./entry { Refusal }
 import ./quantity { Quantity }
@@ -13,6 +12,7 @@ data Typing { quantity: Quantity, text: Text, is_only_added: Bool }
 // Only this is ever entered. A browser's own idea of a change misses a number that's typed again,
 // and counts one that's put back.
 var pending: Typing? = none
+pub live is_pending = @pending is not none
 
 // A refused entry stays in its field, to be corrected.
 pub var refusals = Map<Quantity, Refusal>()
@@ -38,22 +38,6 @@ pub fn drop_typing(quantity: Quantity) {
 }
 
 pub fn drop_refusal(quantity: Quantity) { _ = @refusals.swap_remove(quantity) }
-
-// An entry can raise a caution or be refused, which moves the buttons below the toolbar. So one
-// that's ended by pressing such a button waits until that's let go, which is just before its click.
-pub action leave_field() {
-  skip if running
-
-  if @pending is not none and page.exists("main :is(button, .switch):active") {
-    await Window.wait_for(["pointerup", "mouseup", "pointercancel", "contextmenu", "blur"])
-  }
-
-  end_entry()
-}
-
-// Those buttons aren't disabled during that wait. The entry may give one a use, and a disabled one
-// doesn't report the end of a tap.
-pub live may_disable = not leave_field.running
 
 // Enters the typing, if there's any. It's then either in the design or refused.
 pub fn end_entry() {
