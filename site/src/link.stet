@@ -34,48 +34,56 @@ task open_link {
   router.replace("/")
 }
 
+// A link that's been cut short has to be refused, and the doubt and the reheat wouldn't be missed.
+// So it ends with a number that every design has. That number has a decimal place, which a link has
+// to give, so that a "15.0" that's cut can't pass for 1. Nothing else depends on a link's order.
+const last_setting = Setting.minimum_pinch
+
 fn doubt_key(capacity: Capacity) -> Text { "{capacity.name}_capacity_for" }
 
-fn query_for(design: Design) -> Text {
-  var pairs = Setting.all.filter_map(it => "{it.name}={it.format(try it.value_in(design))}")
-
-  // A link needn't have a doubt, or reheat. If either came last, it could be cut off and never be
-  // missed.
-  for capacity in Capacity.all.filter(it => it.is_in_doubt(design)) {
-    pairs.insert(pairs.size - 1, "{doubt_key(capacity)}={capacity.belongs_to(design)}")
-  }
-
-  pairs.join("&")
+fn text_for(setting: Setting, design: Design) -> Text? {
+  setting.format(try setting.value_in(design))
 }
 
-// Each of a Reheat's fields, and the setting whose name it has in a link.
-const reheat_fields = [
-  ("inlet", Setting.reheat_in),
-  ("outlet", Setting.reheat_out),
-  ("part", Setting.reheated_part),
-  ("capacity", Setting.reheat_capacity),
-]
+fn pairs_for(settings: [Setting], design: Design) -> List<Text> {
+  settings.filter_map(it => "{it.name}={try text_for(it, design)}")
+}
+
+fn query_for(design: Design) -> Text {
+  numbers = pairs_for(Setting.all.filter(it => it != last_setting), design)
+  doubts = Capacity.all
+    .filter(it => it.is_in_doubt(design))
+    .map(it => "{doubt_key(it)}={it.belongs_to(design)}")
+  (numbers + doubts + pairs_for([last_setting], design)).join("&")
+}
+
+// The field of a Reheat that holds this setting. Any other is in the Design's field of its own
+// name.
+table reheat_field(setting: Setting) -> Str? {
+  :reheat_in       => "inlet"
+  :reheat_out      => "outlet"
+  :reheated_part   => "part"
+  :reheat_capacity => "capacity"
+  else             => none
+}
 
 fn design_in(query: Map<Text, Text>) -> Design? {
-  texts = Map.of(Setting.all, it => (Text(it.name), Text(query.get(it.name) else "")))
-  var design = try fields.read<Design>(texts)
-
-  // The minimum pinch comes last. In a link that's been cut short, its "15.0" could read as 1.
-  if texts.get("minimum_pinch") != "{design.minimum_pinch}" { return none }
-
-  // A link that mentions any of the reheat's numbers has to have them all.
-  if reheat_fields.any(((_, setting)) => query.has(setting.name)) {
-    numbers = Map.of(
-      reheat_fields,
-      ((field, setting)) => (Text(field), Text(query.get(setting.name) else "")),
-    )
+  // Each record takes its own fields from these, and is refused if one is blank or out of range.
+  numbers = Map.of(
+    Setting.all,
+    it => (Text(reheat_field(it) else it.name), Text(query.get(it.name) else "")),
+  )
+  var design = try fields.read<Design>(numbers)
+  if Setting.all.any(it => reheat_field(it) is not none and query.has(it.name)) {
     design = Design { ..design, reheat: try fields.read<Reheat>(numbers) }
   }
 
+  // As a Design's field, a doubt that's blank would pass for none, and one that names the design's
+  // own boiling point would be refused.
   for capacity in Capacity.all {
     text = query.get(doubt_key(capacity)) else continue
     design = design.tying(capacity, try Celsius.of(try Tenths.read(text)))
   }
 
-  design
+  if query.get(last_setting.name) == text_for(last_setting, design) { design } else { none }
 }

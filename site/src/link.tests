@@ -99,6 +99,16 @@ test "a link with reheat and doubt is refused wherever it's cut" {
   for size in 0..query.size { expect read_back(query.first_bytes(size)) is none }
 }
 
+test "a link with reheat and doubt is written as those that people already have" {
+  design = Pressure.bar_160.set_in(Example.with_reheat.design)
+  query = "salt_in=565.0&salt_out=320.0&salt_capacity=1.520&salt_minimum=270.0&hot_tank=18000"
+    + "&water_in=245.0&boiling_point=347.4&steam_out=520.0&water_capacity=5.390"
+    + "&latent_heat=931.1&steam_capacity=3.680&steam_flow=120.0"
+    + "&reheat_in=330.0&reheat_out=520.0&reheated_part=90&reheat_capacity=2.250"
+    + "&water_capacity_for=324.7&steam_capacity_for=324.7&minimum_pinch=15.0"
+  expect query_for(design) == query and read_back(query) == design
+}
+
 test "a reheat that can't be read isn't taken for no reheat" {
   (good, bad) = each(
     ("reheat_in=270.0", "reheat_in=520.1"),
