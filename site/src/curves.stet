@@ -1,12 +1,10 @@
 // The lines of the graph, which go inside an <svg> that's 100 units each way.
 import ./axis { Axis, x_of }
 import ./design { Design }
-import ./heat { Corner, salt_at, water_at, water_corners }
+import ./heat { Corner, reheat_corners, salt_at, water_at, water_corners }
 import ./least_flow { with_least_flow }
 import ./pinch { pinch_corner }
 import ./verdict { is_pinch_too_narrow }
-
-const reheat_corners: List<Corner> = [:reheater_inlet, :reheater_outlet]
 
 pub view Curves(design: Design, axis: Axis) {
   corner = pinch_corner(design)

@@ -21,6 +21,7 @@ pub type Corner =
 
 // In the order that the water reaches them.
 pub const water_corners: List<Corner> = [:cold_end, :boiling_starts, :boiling_ends, :hot_end]
+pub const reheat_corners: List<Corner> = [:reheater_inlet, :reheater_outlet]
 
 // Each has one of the three shares of the heat.
 pub table Exchanger | inlet: Corner   | outlet: Corner {

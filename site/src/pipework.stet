@@ -1,62 +1,90 @@
 // The tanks, exchangers and pipes. As on the graph, the cold end is on the left.
 import ./design { Design }
-import ./heat { Branch, Corner, Exchanger, branch_flow, salt_at, water_at, water_corners }
+import ./heat {
+  Branch, Corner, Exchanger, branch_flow, reheat_corners, salt_at, water_at, water_corners,
+}
 import ./night { Minute }
 import ./pinch { pinch, pinch_corner }
 import ./shares { branch_megawatts, megawatts, percent }
 import ./verdict { is_pinch_too_narrow }
 import ./wording
 
-const cold_end_x = 270
-const corner_spacing = 220
+const plain_height = 430
 const tank_height = 84.0
+const casing_height = 104
 
-// With reheat, the rest of the plant moves down, to make room for the reheater above it.
-fn drop_for(design: Design) -> Int {
-  if design.reheat is none { 0 } else { 92 }
+// The reheater, its steam's pipe and its readings are drawn as if on the salt's pipe, and then
+// raised to stand just clear of the superheater.
+const reheater_rise = casing_height + 10
+
+// Reheat needs room above the plant for the reheater, and below it for the share of both branches.
+table Layout | room_above: Int | room_below: Int {
+  plain      | 0               | 0
+  reheated   | 92              | 18
+}
+
+fn layout_of(design: Design) -> Layout {
+  if design.reheat is none { :plain } else { :reheated }
 }
 
 pub fn picture_height(design: Design) -> Int {
-  if design.reheat is none { 430 } else { 540 }
+  layout = layout_of(design)
+  layout.room_above + plain_height + layout.room_below
 }
 
+table x_at(corner: Corner) -> Int {
+  :cold_end                        => 270
+  :boiling_starts                  => 490
+  :boiling_ends or :reheater_inlet => 710
+  :hot_end or :reheater_outlet     => 930
+}
+
+fn middle_of(exchanger: Exchanger) -> Int { (x_at(exchanger.inlet) + x_at(exchanger.outlet)) / 2 }
+
 pub view Pipework(design: Design, minute: Minute) {
-  left = night.salt_left(design, minute)
+  layout = layout_of(design)
 
   <g
     class="pipework"
     class.running={night.is_running(design, minute)}
-    transform="translate(0 {drop_for(design)})"
+    transform="translate(0 {layout.room_above})"
   >
-    if design.reheat is none {
-      <Pipe path="M1030 300 H170" fluid="salt"/>
-    } else {
-      <BranchPipes design={design}/>
-    }
     <Pipe
       path="M195 402 Q215 402 215 382 V376 Q215 356 235 356 H965 Q985 356 985 376 V382 Q985 402 1005 402"
       fluid="water"
     />
     <text class="water" x="110" y="407">"Water, {design.steam_flow} kg/s →"</text>
     <text class="water" x="1095" y="407">"→ Steam to the turbine"</text>
-    <Tank title="Cold tank" x={40} tonnes={design.hot_tank - left} full={design.hot_tank}/>
-    <Tank title="Hot tank" x={1030} tonnes={left} full={design.hot_tank}/>
-    for exchanger in Exchanger.all {
-      if exchanger == :both_branches and design.reheat is not none {
+
+    // The salt's pipes come first, since they run behind the tanks and the vessels.
+    match layout {
+      :plain => {
+        <Pipe path="M1030 300 H170" fluid="salt"/>
+        <Tanks design={design} minute={minute}/>
+        for exchanger in Exchanger.all { <Vessel design={design} exchanger={exchanger}/> }
+      }
+      :reheated => {
+        <BranchPipes design={design}/>
+        <Tanks design={design} minute={minute}/>
+        <Vessel design={design} exchanger={:preheater}/>
+        <Vessel design={design} exchanger={:boiler}/>
         <Branches design={design}/>
-      } else {
-        <Vessel design={design} exchanger={exchanger}/>
       }
     }
     for corner in water_corners { <Readings design={design} corner={corner}/> }
   </g>
 }
 
-fn x_at(corner: Corner) -> Int { cold_end_x + corner_spacing * Int(corner) }
-
 view Pipe(path: Literal, fluid: Literal, is_idle: Bool = false) {
   <path class="pipe {fluid}" d={path}/>
   <path class="stream {fluid}" class.idle={is_idle} d={path}/>
+}
+
+view Tanks(design: Design, minute: Minute) {
+  left = night.salt_left(design, minute)
+
+  <Tank title="Cold tank" x={40} tonnes={design.hot_tank - left} full={design.hot_tank}/>
+  <Tank title="Hot tank" x={1030} tonnes={left} full={design.hot_tank}/>
 }
 
 view Tank(title: Str, x: Int, tonnes: Int, full: Int) {
@@ -69,13 +97,14 @@ view Tank(title: Str, x: Int, tonnes: Int, full: Int) {
   </g>
 }
 
+view Casing(title: Str) {
+  <rect class="casing" x="-56" y="276" width="112" height={casing_height} rx="22"/>
+  <text y="305">{title}</text>
+}
+
 view Vessel(design: Design, exchanger: Exchanger) {
-  <g
-    class="vessel tone-{exchanger.name}"
-    transform="translate({x_at(exchanger.inlet) + corner_spacing / 2} 0)"
-  >
-    <rect class="casing" x="-56" y="276" width="112" height="104" rx="22"/>
-    <text y="305">{wording.share_title(design, exchanger)}</text>
+  <g class="vessel tone-{exchanger.name}" transform="translate({middle_of(exchanger)} 0)">
+    <Casing title={wording.share_title(design, exchanger)}/>
     <text class="share" y="336">"{percent(design, exchanger)}%"</text>
     <text y="360">"{megawatts(design, exchanger)} MW"</text>
   </g>
@@ -85,13 +114,13 @@ view Readings(design: Design, corner: Corner) {
   <g class="readings" transform="translate({x_at(corner)} 0)">
     <text class="salt" y="286">"{salt_at(design, corner).rounded_down()} °C"</text>
     <text class="water" y="381">"{water_at(design, corner)} °C"</text>
-    <Gap design={design} corner={corner} y={333}/>
+    <Gap design={design} corner={corner}/>
   </g>
 }
 
-view Gap(design: Design, corner: Corner, y: Int) {
+view Gap(design: Design, corner: Corner) {
   if corner == pinch_corner(design) {
-    <text class="gap" class.too-narrow={is_pinch_too_narrow(design)} y={y}>
+    <text class="gap" class.too-narrow={is_pinch_too_narrow(design)} y="333">
       "Pinch {pinch(design)} K"
     </text>
   }
@@ -105,41 +134,39 @@ view BranchPipes(design: Design) {
     fluid="salt"
     is_idle={branch_flow(design, :reheater) == 0}
   />
-  <Pipe path="M655 186 H985" fluid="reheat"/>
 }
 
 // The superheater and the reheater, over the share that they make together.
 view Branches(design: Design) {
-  middle = x_at(:boiling_ends) + corner_spacing / 2
+  // The share's line is wider than a casing, so it moves left to clear the water's pipe.
+  clearance = 30
 
-  <g class="vessel" transform="translate({middle - 30} 0)">
+  <g class="vessel" transform="translate({middle_of(:both_branches) - clearance} 0)">
     <text y="414">
       "{wording.share_title(design, :both_branches)} "
       <tspan class="share">"{percent(design, :both_branches)}%"</tspan>
       " {megawatts(design, :both_branches)} MW"
     </text>
   </g>
-  for branch in Branch.all {
-    <g
-      class="branch tone-{branch.name}"
-      transform="translate({middle} {if branch == :reheater { -114 } else { 0 }})"
-    >
-      <rect class="casing" x="-56" y="276" width="112" height="104" rx="22"/>
-      <text y="305">{branch.title}</text>
-      <text class="heat" y="334">"{branch_megawatts(design, branch)} MW"</text>
-      <text class="salt" y="358">"Salt {branch_flow(design, branch)} kg/s"</text>
-    </g>
-  }
-  <text class="reheat" x="570" y="191">"From the turbine →"</text>
-  <text class="reheat" x="1075" y="191">"→ Back to the turbine"</text>
-  for (corner, below) in [
-    (Corner.reheater_inlet, Corner.boiling_ends),
-    (Corner.reheater_outlet, Corner.hot_end),
-  ]
-      key corner {
-    <g class="reheat-readings" transform="translate({x_at(below)} 0)">
-      <text class="reheat" y="172">"{water_at(design, corner)} °C"</text>
-      <Gap design={design} corner={corner} y={219}/>
-    </g>
-  }
+  <BranchVessel design={design} branch={:superheater}/>
+  <g transform="translate(0 {-reheater_rise})">
+    <Pipe path="M655 300 H985" fluid="reheat"/>
+    <BranchVessel design={design} branch={:reheater}/>
+    <text class="reheat" x="570" y="305">"From the turbine →"</text>
+    <text class="reheat" x="1075" y="305">"→ Back to the turbine"</text>
+    for corner in reheat_corners {
+      <g class="reheat-readings" transform="translate({x_at(corner)} 0)">
+        <text class="reheat" y="286">"{water_at(design, corner)} °C"</text>
+        <Gap design={design} corner={corner}/>
+      </g>
+    }
+  </g>
+}
+
+view BranchVessel(design: Design, branch: Branch) {
+  <g class="branch tone-{branch.name}" transform="translate({middle_of(:both_branches)} 0)">
+    <Casing title={branch.title}/>
+    <text class="heat" y="334">"{branch_megawatts(design, branch)} MW"</text>
+    <text class="salt" y="358">"Salt {branch_flow(design, branch)} kg/s"</text>
+  </g>
 }
