@@ -9,6 +9,9 @@ import ./setting { Setting }
 import ./typing
 import ./workbench
 
+// A piece that has both on.pointerdown and on.pointermove keeps the pointer until it's let go, even
+// outside the graph. That's why the line and each ring have an empty on.pointermove. Their moves
+// bubble up to #handles, which measures them against the whole graph.
 pub view Handles(design: Design, axis: Axis) {
   <div
     id="handles"
@@ -30,7 +33,8 @@ pub view Handles(design: Design, axis: Axis) {
   </div>
 }
 
-// The label is part of the handle, which gives a finger more to pick up.
+// The label is part of the handle, which gives a finger more to pick up. The empty
+// on.pointermove keeps the pointer, as above.
 view Handle(ring: Ring, design: Design) {
   setting = ring.setting
   tenths = setting.value_in(design) else return

@@ -52,7 +52,11 @@ view PressureField() {
     <span>"Pressure"</span>
     <select
       value={@current}
-      on.change={if value is some(chosen) { workbench.change_data(it => chosen.set_in(it)) }}
+      on.change={
+        if value is some(chosen) {
+          workbench.change_and_tell_of_moved_ends(it => chosen.set_in(it))
+        }
+      }
     >
       if @current is none { <option value="">"Your own data"</option> }
       for pressure in Pressure.all {

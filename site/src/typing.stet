@@ -43,7 +43,9 @@ pub fn drop_refusal(quantity: Quantity) { _ = @refusals.swap_remove(quantity) }
 pub fn end_entry() {
   Typing { quantity, text, .. } = @pending.take() else return
   shown = workbench.design
-  workbench.change_data(newest => quantity.enter(text, newest, shown)) catch refusal {
+  workbench.change_and_tell_of_moved_ends(
+    newest => quantity.enter(text, newest, shown)
+  ) catch refusal {
     @refusals[quantity] = refusal
     return
   }

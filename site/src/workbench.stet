@@ -25,19 +25,26 @@ pub live earlier_designs = @replaced.value.designs
 pub live can_undo = @history.can_undo()
 pub live can_redo = @history.can_redo()
 
-// A tab that was frozen may not have heard of another's work. So a change is made to the newest
-// saved design, and isn't worked out from the one that this tab shows.
-pub fn change<E>(make: fn(Design) -> Design fails E) fails E {
+// A tab that was frozen may not have heard of another's work, so this looks again. In a drag it's
+// the preview, unless such work turns up, since that cancels the drag.
+fn newest_design() -> Design {
   @saved.read_again()
-  next = make(@design)
+  @design
+}
+
+// This ends any drag. It's a step of Undo, unless the design is the one that's already saved.
+fn save(next: Design) {
   @held = none
   if next == @saved.value { return }
   @history.record(@saved.value)
   @saved.set(next)
 }
 
-// Makes a change, and says so if a new boiling point takes an end along.
-pub fn change_data<E>(make: fn(Design) -> Design fails E) fails E {
+// A change is worked out from the newest design, and not from the one that this tab shows.
+fn change<E>(make: fn(Design) -> Design fails E) fails E { save(make(newest_design())) }
+
+// A new boiling point can take Water in or Steam out along, and this gives a notice if it does.
+pub fn change_and_tell_of_moved_ends<E>(make: fn(Design) -> Design fails E) fails E {
   change(current => {
     next = make(current)
     for end in [Setting.water_in, :steam_out] {
@@ -122,7 +129,7 @@ pub fn move_pointer(pointer: Int, y: F64, height: F64) {
 }
 
 pub fn let_go(pointer: Int) {
-  if @held?.pointer == pointer { change(dragged => dragged) }
+  if @held?.pointer == pointer { save(newest_design()) }
 }
 
 pub fn cancel_drag() { @held = none }

@@ -65,6 +65,17 @@ test "Undo in the middle of a drag takes back just the drag" {
   expect tab.value("Salt out") == "300.0" and tab.value("Steam flow") == "50.0"
 }
 
+test "an arrow key in the middle of a drag goes on from its preview, and ends it" {
+  tab = open_plain()
+  pull(tab, 0.0, 300.0, 350.0)
+  tab.press_in("Salt out handle", "up")
+  point_at(tab, 0.0, 400.0)
+  tab.pointer_up()
+  expect tab.value("Salt out") == "351.0"
+  tab.click("Undo")
+  expect tab.value("Salt out") == "300.0" and tab.is_disabled("Undo")
+}
+
 test "the keys undo and redo in order, and a new change leaves nothing to redo" {
   tab = open_plain()
   tab.press_in("Salt in handle", "up")
