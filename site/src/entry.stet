@@ -30,8 +30,7 @@ pub fn enter(design: Design, setting: Setting, typed: Str) -> Design fails Refus
   value = read_number(typed, setting.places)
     else fail Refusal { typed, reason: asked_for(setting.places, typed) }
   if value < setting.lowest or value > setting.highest {
-    range = "{setting.format(setting.lowest)} to {setting.with_unit(setting.highest)}"
-    fail Refusal { typed, reason: "Enter {range}." }
+    fail Refusal { typed, reason: out_of_range(setting) }
   }
 
   (lowest, highest) = setting.limits_in(design)
@@ -132,15 +131,20 @@ fn asked_for(places: u8, typed: Str) -> Str {
   }
 }
 
+fn out_of_range(setting: Setting) -> Text {
+  "Enter {setting.format(setting.lowest)} to {setting.with_unit(setting.highest)}."
+}
+
 fn out_of_order(design: Design, setting: Setting) -> Text {
   match setting {
     :salt_in => "The salt must arrive hotter than it leaves ({design.salt_out} °C)."
     :salt_out => "The salt must leave colder than it arrives ({design.salt_in} °C)."
     :water_in => "Water can't be above its boiling point ({design.boiling_point} °C)."
+    :steam_out => "Steam can't be below its boiling point ({design.boiling_point} °C)."
     :reheat_in =>
       "Reheat in can't be above Reheat out ({setting.with_unit(setting.limits_in(design).1)})."
     :reheat_out =>
       "Reheat out can't be below Reheat in ({setting.with_unit(setting.limits_in(design).0)})."
-    else => "Steam can't be below its boiling point ({design.boiling_point} °C)."
+    else => out_of_range(setting)  // Nothing but its range limits any other setting.
   }
 }

@@ -115,17 +115,23 @@ pub fn Setting.set_in(self, design: Design, wanted: Int) -> Design {
       steam_capacity_for: none,
     }
     :steam_flow => Design { ..design, steam_flow: Tenths.units(value) }
-    :reheat_in | :reheat_out | :reheated_part | :reheat_capacity => {
-      before = design.reheat else return design
-      reheat = match self {
-        :reheat_in => Reheat { ..before, inlet: Tenths.units(value) }
-        :reheat_out => Reheat { ..before, outlet: Tenths.units(value) }
-        :reheated_part => Reheat { ..before, part: value }
-        else => Reheat { ..before, capacity: Thousandths.units(value) }
-      }
-
-      Design { ..design, reheat }
+    :reheat_in if design.reheat is some(reheat) => Design {
+      ..design,
+      reheat: Reheat { ..reheat, inlet: Tenths.units(value) },
     }
+    :reheat_out if design.reheat is some(reheat) => Design {
+      ..design,
+      reheat: Reheat { ..reheat, outlet: Tenths.units(value) },
+    }
+    :reheated_part if design.reheat is some(reheat) => Design {
+      ..design,
+      reheat: Reheat { ..reheat, part: value },
+    }
+    :reheat_capacity if design.reheat is some(reheat) => Design {
+      ..design,
+      reheat: Reheat { ..reheat, capacity: Thousandths.units(value) },
+    }
+    :reheat_in | :reheat_out | :reheated_part | :reheat_capacity => design
     :minimum_pinch => Design { ..design, minimum_pinch: Tenths.units(value) }
   }
 }
