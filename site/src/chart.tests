@@ -163,6 +163,9 @@ test "the close-up holds the whole marker, with a label at each end" {
   expect (percent_in(tab, css(".close-up .tone-water"), "top") - water).abs() < 0.001
 }
 
+// A test can't ask the browser for an element's colors, so this one reads their rules.
+const close_up_sheet: Str = embed "close_up.css"
+
 test "the close-up's labels hide any line behind them, but not the pinch's marker" {
   tab = open_reheated_tower()
   tab.resize(each(1400, 360), 900)
@@ -172,9 +175,14 @@ test "the close-up's labels hide any line behind them, but not the pinch's marke
   // What comes after the lines is drawn over them.
   expect tab.texts(css(".close-up svg ~ span")) == ["Salt 472.9 °C", "Reheat 460.0 °C"]
   for label in [css(".close-up .tone-salt"), css(".close-up .tone-reheater")] {
-    expect tab.attribute(label, "style")?.contains("background-color: var(--paper)") == true
+    expect tab.attribute(label, "style")?.contains("background") == false
     expect not tab.bounding_box(label).overlaps(tab.bounding_box(css(".close-up .pinch")))
   }
+
+  // Every span has the paper behind it, and no other rule changes that.
+  [rule] = close_up_sheet.lines().filter(it => it.contains("background"))
+    else panic("not just one rule sets a background")
+  expect rule.starts_with("span \{") and rule.contains(" background-color: var(--paper);")
 }
 
 test "the ticks and the rings are at the temperatures that they give" {

@@ -8,9 +8,6 @@ import ./pinch { pinch_corner }
 // The percent of the heat that shows on each side of the pinch.
 const reach = 6.0
 
-// Either label can have a line behind it, such as the least flow's, so each hides what it lies on.
-const backing: Literal = "var(--paper)"
-
 pub view CloseUp(design: Design) {
   corner = pinch_corner(design)
   water = water_at(design, corner)
@@ -28,19 +25,13 @@ pub view CloseUp(design: Design) {
     >
       <Curves design={design} axis={axis}/>
     </svg>
-    <span
-      class="tone-salt"
-      class.upper={salt >= water}
-      style.top="{axis.y(F64(salt))}%"
-      style.background-color={backing}
-    >
+    <span class="tone-salt" class.upper={salt >= water} style.top="{axis.y(F64(salt))}%">
       "Salt {salt} °C"
     </span>
     <span
       class={if is_reheat { "tone-reheater" } else { "tone-water" }}
       class.upper={salt < water}
       style.top="{axis.y(F64(water))}%"
-      style.background-color={backing}
     >
       if is_reheat { "Reheat {water} °C" } else { "Water {water} °C" }
     </span>
