@@ -1,6 +1,7 @@
 // What Enter, Escape, Undo and Redo do. A field that has the focus hears a key first, and then the
 // page does. Escape and Undo take back the nearest thing, which is a drag if there is one, or else
-// the field's text. With neither, Undo reaches the design.
+// the field's text. With neither, Undo reaches the design. Redo cancels a drag and goes on to the
+// design, but does nothing while there's typing.
 import browser
 import widgets/shortcuts
 import ./quantity { Quantity }
